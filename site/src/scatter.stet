@@ -1,0 +1,66 @@
+// How scattered the messages are at each moment, and so where a new one would be easiest to read.
+//
+// The rings are cut into small patches, and a message is as scattered as the number of patches that
+// it touches. Its distance from home would be a poor measure, since a word that has gone halfway
+// round in one piece is as readable as ever.
+import ./lanes { lane_count }
+import ./orbit { Grain, Moment, angle_at, full_turn, moment_count, tick_of }
+import ./rings { Message, Rings }
+
+const lanes_per_band = 16
+const sector_count = 64
+const patch_count = lane_count / lanes_per_band * sector_count
+
+fn patch_at(grain: Grain, written: Moment, moment: Moment) -> Int {
+  claim 0 <= result < patch_count
+
+  sector = angle_at(grain, written, tick_of(moment)) / (full_turn / sector_count)
+  grain.lane / lanes_per_band * sector_count + sector
+}
+
+fn patches_touched(message: Message, moment: Moment) -> Int {
+  var is_touched = List.filled(patch_count, false)
+  for grain in message.grains { is_touched[patch_at(grain, message.moment, moment)] = true }
+  is_touched.count(it => it)
+}
+
+pub fn scatter_at(rings: Rings, moment: Moment) -> Int {
+  rings.messages.sum(message => patches_touched(message, moment))
+}
+
+// `scatter` has a figure for each moment.
+pub data Survey { scatter: List<Int>, suggested: Moment }
+
+pub fn survey(rings: Rings) -> Survey {
+  claim result.scatter.size == moment_count
+  claim every moment in 0..moment_count { result.scatter[moment] == scatter_at(rings, moment) }
+
+  // The suggestion never lands a new message on top of an old one.
+  claim not rings.is_taken(result.suggested)
+
+  // At no other free moment are the messages more scattered.
+  claim every moment in 0..moment_count {
+    rings.is_taken(moment) or scatter_at(rings, moment) <= scatter_at(rings, result.suggested)
+  }
+
+  scatter = List.filled_by(moment_count, moment => scatter_at(rings, moment))
+  Survey { suggested: best_free_moment(rings, scatter), scatter }
+}
+
+// The earliest moment wins a tie.
+fn best_free_moment(rings: Rings, scatter: [Int]) -> Moment {
+  require scatter.size == moment_count
+  claim not rings.is_taken(result)
+  claim every moment in 0..moment_count {
+    rings.is_taken(moment) or scatter[moment] <= scatter[result]
+  }
+
+  var best: Moment? = none
+  for moment in 0..moment_count {
+    if rings.is_taken(moment) { continue }
+    if best is some(leader) and scatter[leader] >= scatter[moment] { continue }
+    best = moment
+  }
+
+  best else panic("there are more moments than messages")
+}
