@@ -38,5 +38,9 @@ main > header {
 h1 { font-size: 1.15rem; font-weight: 400; line-height: 1.15; letter-spacing: 0 }
 h1 em { display: block; font-size: 1.75em; color: #ffe3b0 }
 
-.stage { position: relative; overflow: hidden }
+.stage { position: relative; overflow: hidden; cursor: crosshair; touch-action: none; user-select: none }
 .stage canvas { position: absolute; inset: 0; width: 100%; height: 100% }
+#glow { filter: blur(8px) saturate(1.8); mix-blend-mode: screen }
+
+.dock { padding: 0.5rem 1.75rem 1.25rem }
+.play { min-width: 6.5rem }

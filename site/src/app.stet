@@ -1,3 +1,6 @@
+import icons { Icon }
+import widgets/toasts
+import ./session
 import ./stage { Stage }
 
 view Page() {
@@ -8,5 +11,15 @@ view Page() {
       </hgroup>
     </header>
     <Stage/>
+    <footer class="dock">
+      <button class="primary play" on.click={session.play_or_pause()}>
+        if session.is_playing {
+          <Icon name={icons.pause}/>"Pause"
+        } else {
+          <Icon name={icons.play}/>"Play"
+        }
+      </button>
+    </footer>
+    <toasts.ToastList/>
   </main>
 }

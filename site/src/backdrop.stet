@@ -66,9 +66,8 @@ fn paint_rings(pen: CanvasRenderingContext2D) {
   grooves = pen.create_radial_gradient(0, 0, inner_radius, 0, 0, outer_radius)
   for lane in 0..=lane_count {
     density = ring_density(lane)
-    hue = if lane < 36 { 250 } else { 28 }
-    color =
-      "hsl({hue} {6.0 + 14.0 * density}% {7.0 + 19.0 * density}% / {min(2.2 * density, 0.97)})"
+    shade = density * density
+    color = "rgb({24.0 + 62.0 * shade} {24.0 + 50.0 * shade} {38.0 + 32.0 * shade} / {min(2.6 * density, 0.97)})"
     grooves.add_color_stop(F64(lane) / F64(lane_count), color)
   }
 
@@ -78,6 +77,14 @@ fn paint_rings(pen: CanvasRenderingContext2D) {
   pen.fill_style = grooves
   pen.fill()
   pen.clip()
+
+  // The near side is darkest, since that's where most people write.
+  dusk = pen.create_linear_gradient(0, -outer_radius, 0, outer_radius)
+  dusk.add_color_stop(0, "rgb(255 214 160 / 0.07)")
+  dusk.add_color_stop(0.4, "rgb(8 9 24 / 0)")
+  dusk.add_color_stop(0.8, "rgb(8 9 24 / 0.36)")
+  pen.fill_style = dusk
+  pen.fill()
 }
 
 // The globe's shadow is half of a long ellipse, which points away from the sun.

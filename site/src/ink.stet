@@ -12,13 +12,13 @@ pub data Point { x: Coordinate, y: Coordinate }
 
 pub data Line { points: List<Point> }
 
-const grains_per_lane = 1.3
+const grains_per_lane = 1.6
 const grains_in_a_dot = 16
 
 // How far a grain may land from its line. The plane is seen at a slant, so the nib is longer in
 // depth, and then looks nearly round.
 const nib_width = 3.0
-const nib_depth = 4.6
+const nib_depth = 4.2
 
 pub fn Point.nearest(x: F64, y: F64) -> Point {
   Point {
@@ -36,6 +36,12 @@ pub fn grain_at(x: F64, y: F64) -> Grain? {
   // Angles grow counterclockwise on the screen, which is the way that the rings turn.
   angle = ((-y).atan2(x) / tau * F64(full_turn)).round().to_int_clamped()
   Grain { lane, angle: angle.floor_mod(full_turn) }
+}
+
+// A point that's very near the last one is left out, since the nib is wider than that.
+pub fn Line.extended_to(self, point: Point) -> Line {
+  if @points.last() is some(last) and last.distance_to(point) < nib_width { return self }
+  Line { points: @points + [point] }
 }
 
 // How many grains the pen lets go of to reach one of the line's points. It starts with a dot.

@@ -11,7 +11,7 @@ expect grain_at(-410.0, 0.0) is none
 test "a line's grains lie along all of it" {
   line = line_through([(0, 200), (0, 400)])
   lanes = line.grains().map(grain => grain.lane)
-  expect line.dust() == 16 + 260 and lanes.size == line.dust()
+  expect line.dust() == 16 + 320 and lanes.size == line.dust()
   expect every lane in lanes { 25 <= lane <= 235 }
   expect every band in 3..23 { lanes.any(lane => lane / 10 == band) }
   expect every grain in line.grains() { (grain.angle - full_turn / 4 * 3).abs() < full_turn / 300 }

@@ -57,6 +57,13 @@ pub fn Rings.tint_at(self, moment: Moment) -> Tint {
   Tint.all.first_where(tint => @messages.all(message => message.tint != tint)) else :gold
 }
 
+// Why this much more ink can't be written at a moment, if it can't.
+pub fn Rings.refusal_of(self, moment: Moment, dust: Int) -> Refusal? {
+  if @is_full() and not @is_taken(moment) { return :too_many_messages }
+  if dust > @dust_left(moment) { return :out_of_dust }
+  none
+}
+
 // Adds a line to the message at a moment, or starts one there.
 pub fn Rings.write(edit self, moment: Moment, line: Line) {
   claim if fails { identical(self, old self) } else { @is_taken(moment) }
@@ -64,15 +71,13 @@ pub fn Rings.write(edit self, moment: Moment, line: Line) {
   // Writing one message never disturbs another.
   claim every other in old @messages { other.moment == moment or @messages.has(other) }
 
-  is_new = not @is_taken(moment)
-  if is_new and @is_full() { fail Refusal.too_many_messages }
   dust = line.dust()
-  if dust > @dust_left(moment) { fail Refusal.out_of_dust }
+  if @refusal_of(moment, dust) is some(refusal) { fail refusal }
   grains = line.grains()
   if grains.is_empty() { fail Refusal.off_the_rings }
 
   place = @messages.find_where(message => message.moment >= moment) else @messages.size
-  if is_new {
+  if not @is_taken(moment) {
     @messages.insert(place, Message { moment, tint: @tint_at(moment) })
   }
 

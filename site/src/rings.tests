@@ -1,6 +1,6 @@
 import ./ink { line_through }
 
-// It crosses 200 lanes, and uses 276 grains.
+// It crosses 200 lanes, and uses 336 grains.
 pub fn spoke() -> Line { line_through([(0, 200), (0, 400)]) }
 
 pub fn rings_with_spokes(moments: [Moment]) -> Rings {
@@ -12,9 +12,9 @@ pub fn rings_with_spokes(moments: [Moment]) -> Rings {
 test "lines at one moment make one message, and messages are kept in order of time" {
   rings = rings_with_spokes([90, 10, 90, 40])
   expect rings.moments() == [10, 40, 90]
-  expect rings.messages.map(message => message.grains.size) == [276, 276, 552]
+  expect rings.messages.map(message => message.grains.size) == [336, 336, 672]
   expect rings.messages.map(message => message.tint) == [Tint.ice, :rose, :gold]
-  expect rings.dust_left(90) == 8000 - 552 and rings.dust_left(91) == 8000
+  expect rings.dust_left(90) == 8000 - 672 and rings.dust_left(91) == 8000
 }
 
 test "an erased message gives up its moment and its tint" {
@@ -32,7 +32,7 @@ test "a seventh message is refused, but the six can still be added to" {
 }
 
 test "a message has only so much dust" {
-  var rings = rings_with_spokes(List<Moment>.filled(28, 0))
+  var rings = rings_with_spokes(List<Moment>.filled(23, 0))
   expect rings.write(0, spoke()) fails Refusal.out_of_dust
   rings.write(1, spoke())
 }

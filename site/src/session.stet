@@ -1,0 +1,76 @@
+// The page's state, and everything that a visitor can do to it.
+import widgets/toasts
+import ./ink { Line, Point }
+import ./orbit { Moment }
+import ./player { Player }
+import ./rings { Refusal, Rings }
+
+// A pointer that's down. Until it has `landed` on the rings, its line is just its latest point.
+pub data Stroke { pointer: Int, line: Line, has_landed: Bool = false }
+
+pub var rings = Rings()
+pub var player = Player { tick: 0, mode: :running }
+pub var stroke: Stroke? = none
+
+pub live moment = @player.moment()
+pub live is_playing = @player.is_playing()
+pub live stops = @rings.moments()
+
+pub fn pass_time(ms: Size) { @player.advance(ms, @stops) }
+
+pub fn go_to(target: Moment) {
+  finish_stroke()
+  @player.mode = :held(target)
+}
+
+pub fn play_or_pause() {
+  finish_stroke()
+  @player.mode = if @is_playing { :held(@moment) } else { :running }
+}
+
+table explain(refusal: Refusal) -> Str {
+  :too_many_messages => "The rings hold six messages. Erase one to make room."
+  :out_of_dust       => "This message has used all of its dust. Start a new one to write more."
+  :off_the_rings     => "Ink only stays on the rings."
+}
+
+fn refuse(refusal: Refusal) { toasts.show(explain(refusal), kind: :warning) }
+
+// A second finger is ignored, so that a resting palm doesn't spoil a line.
+pub fn press_pen(pointer: Int, point: Point, is_on_rings: Bool) {
+  if @stroke is some(stroke) and stroke.pointer != pointer { return }
+  finish_stroke()
+  @stroke = Stroke { pointer, line: Line { points: [point] } }
+  move_pen(pointer, point, is_on_rings)
+}
+
+pub fn move_pen(pointer: Int, point: Point, is_on_rings: Bool) {
+  current = @stroke else return
+  if current.pointer != pointer { return }
+  if not current.has_landed and not is_on_rings {
+    @stroke = Stroke { pointer, line: Line { points: [point] } }
+    return
+  }
+
+  line = current.line.extended_to(point)
+  if @rings.refusal_of(@moment, line.dust()) is some(refusal) {
+    finish_stroke()
+    refuse(refusal)
+    return
+  }
+
+  // The rings stop dead under the pen, so that ink stays where it's put.
+  @player = Player.held_at(@moment)
+  @stroke = Stroke { pointer, line, has_landed: true }
+}
+
+pub fn lift_pen(pointer: Int) {
+  if @stroke?.pointer == pointer { finish_stroke() }
+}
+
+// Whatever interrupts a stroke calls this first, so what has been drawn is kept at its own moment.
+fn finish_stroke() {
+  finished = @stroke.take() else return
+  if not finished.has_landed { return }
+  @rings.write(@moment, finished.line) catch refusal { refuse(refusal) }
+}

@@ -1,0 +1,100 @@
+import test_tabs { BrowserTab, TestColor, css, wait }
+import ./visitor { camera_of, draw_bar, has_ink, is_seen_within, open_page, point_to, shows_bar }
+
+with test_tabs
+
+fn pixels_along_bar(tab: BrowserTab, x: Int) -> List<TestColor> {
+  lens = camera_of(tab)
+  List.filled_by(12, step => {
+    (screen_x, screen_y) = lens.to_screen(F64(x), F64(225 + 10 * step))
+    tab.color_at(css("#dust"), screen_x, screen_y)
+  })
+}
+
+test "the globe is lit from the left" {
+  tab = open_page()
+  lens = camera_of(tab)
+  (x, y) = lens.to_screen(-70.0, -40.0)
+  expect tab.color_at(css("#backdrop"), x, y).r > 150
+  expect tab.color_at(css("#backdrop"), lens.width - x + 50.0, y).r < 60
+}
+
+test "a drawing stops the rings, scatters when they play, and comes back pixel for pixel" {
+  set_time_limit(120s)
+  tab = open_page()
+  expect not shows_bar(tab, 60)
+  draw_bar(tab, 60)
+  wait(1s)
+  expect shows_bar(tab, 60) and not shows_bar(tab, -60)
+  drawn = pixels_along_bar(tab, 60)
+
+  tab.click("Play")
+  wait(4s)
+  expect not shows_bar(tab, 60)
+  wait(10s)
+  expect is_seen_within(10, () => shows_bar(tab, 60) and pixels_along_bar(tab, 60) == drawn)
+}
+
+test "ink shows under the pen before it's lifted" {
+  tab = open_page()
+  point_to(tab, 0, 220)
+  tab.pointer_down()
+  point_to(tab, 0, 340)
+  expect shows_bar(tab, 0)
+}
+
+test "a click on the sky or the globe doesn't stop the rings, and nor does a right click" {
+  tab = open_page()
+  for (x, y) in [(400, 300), (0, -200), (0, 0)] {
+    point_to(tab, x, y)
+    tab.pointer_down()
+    tab.pointer_up()
+  }
+
+  point_to(tab, 0, 300)
+  tab.right_click(css(".stage"))
+  expect tab.is_visible("Pause")
+}
+
+test "a line may start on the globe and run onto the rings" {
+  tab = open_page()
+  point_to(tab, 0, 0)
+  tab.pointer_down()
+  point_to(tab, 0, 340)
+  tab.pointer_up()
+  point_to(tab, 200, 250)
+  expect shows_bar(tab, 0) and not has_ink(tab, 100.0, 295.0)
+}
+
+test "a second finger is ignored, and an interrupted line is kept" {
+  tab = open_page()
+  lens = camera_of(tab)
+  for (finger, x) in [(1, -80.0), (2, 80.0)] {
+    (screen_x, screen_y) = lens.to_screen(x, 220.0)
+    tab.finger_down(css(".stage"), screen_x, screen_y, finger: finger)
+  }
+
+  for (finger, x) in [(1, -80.0), (2, 80.0)] {
+    (screen_x, screen_y) = lens.to_screen(x, 340.0)
+    tab.finger_move(css(".stage"), screen_x, screen_y, finger: finger)
+  }
+
+  tab.cancel_touch()
+  expect shows_bar(tab, -80) and not shows_bar(tab, 80)
+  draw_bar(tab, 0)
+  expect shows_bar(tab, -80) and shows_bar(tab, 0)
+}
+
+test "a line ends when its message runs out of dust" {
+  tab = open_page()
+  point_to(tab, -200, 250)
+  tab.pointer_down()
+  for pass in 0..16 {
+    point_to(tab, if pass % 2 == 0 { 200 } else { -200 }, 250)
+  }
+
+  expect tab.is_visible("This message has used all of its dust. Start a new one to write more.")
+  point_to(tab, -200, 330)
+  tab.pointer_up()
+  expect has_ink(tab, 0.0, 250.0) and not has_ink(tab, -200.0, 320.0)
+}

@@ -1,0 +1,56 @@
+// Helpers for the page tests, which work in the rings' own coordinates.
+import test_tabs { BrowserTab, css, open_blank_tab, wait }
+import ./camera { Camera }
+
+// Every frame has to be painted, so a test has few of them.
+pub fn open_page(address: Str = "/", browser: Str = "tab") -> BrowserTab {
+  tab = open_blank_tab(browser: browser)
+  tab.resize(1000, 700)
+  tab.set_frame_rate(5)
+  tab.visit(address)
+  wait(400ms)
+  tab
+}
+
+pub fn camera_of(tab: BrowserTab) -> Camera {
+  stage = tab.bounding_box(css(".stage"))
+  Camera.fitting(stage.width.round(), stage.height.round())
+}
+
+pub fn point_to(tab: BrowserTab, x: Int, y: Int) {
+  (screen_x, screen_y) = camera_of(tab).to_screen(F64(x), F64(y))
+  tab.point_at(css(".stage"), screen_x, screen_y)
+}
+
+// Draws straight toward the viewer, from 220 lanes in front of the planet's center to 340.
+pub fn draw_bar(tab: BrowserTab, x: Int) {
+  point_to(tab, x, 220)
+  tab.pointer_down()
+  point_to(tab, x, 340)
+  tab.pointer_up()
+}
+
+// Whether a bright line of ink passes through a place, where scattered dust would be faint.
+pub fn has_ink(tab: BrowserTab, x: F64, y: F64) -> Bool {
+  (screen_x, screen_y) = camera_of(tab).to_screen(x, y)
+  var opacity = 0
+  for (dx, dy) in [(0.0, 0.0), (-1.0, -1.0), (1.0, -1.0), (-1.0, 1.0), (1.0, 1.0)] {
+    opacity += tab.color_at(css("#dust"), screen_x + dx, screen_y + dy).a
+  }
+
+  opacity > 300
+}
+
+pub fn shows_bar(tab: BrowserTab, x: Int) -> Bool {
+  [230.0, 280.0, 330.0].all(y => has_ink(tab, F64(x), y))
+}
+
+// A message is clear for under two seconds, which `becomes_true` can step over.
+pub fn is_seen_within(seconds: Int, condition: fn() -> Bool) -> Bool {
+  for _ in 0..2 * seconds {
+    wait(500ms)
+    if condition() { return true }
+  }
+
+  false
+}
