@@ -13,7 +13,7 @@ pub table Tint | label: Str | color: Literal {
 
 // Each message takes a tint. These two limits are what keep a frame quick to draw.
 pub const most_messages = 6
-pub const dust_per_message = 8000
+pub const dust_per_message = 10_000
 
 pub data Message {
   key moment: Moment,

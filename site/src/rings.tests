@@ -14,7 +14,7 @@ test "lines at one moment make one message, and messages are kept in order of ti
   expect rings.moments() == [10, 40, 90]
   expect rings.messages.map(message => message.grains.size) == [336, 336, 672]
   expect rings.messages.map(message => message.tint) == [Tint.ice, :rose, :gold]
-  expect rings.dust_left(90) == 8000 - 672 and rings.dust_left(91) == 8000
+  expect rings.dust_left(90) == 10_000 - 672 and rings.dust_left(91) == 10_000
 }
 
 test "an erased message gives up its moment and its tint" {
@@ -32,7 +32,7 @@ test "a seventh message is refused, but the six can still be added to" {
 }
 
 test "a message has only so much dust" {
-  var rings = rings_with_spokes(List<Moment>.filled(23, 0))
+  var rings = rings_with_spokes(List<Moment>.filled(29, 0))
   expect rings.write(0, spoke()) fails Refusal.out_of_dust
   rings.write(1, spoke())
 }
