@@ -44,3 +44,4 @@ h1 em { display: block; font-size: 1.75em; color: #ffe3b0 }
 
 .dock { padding: 0.5rem 1.75rem 1.25rem }
 .play { min-width: 6.5rem }
+.transport, .desk, .words { display: flex; align-items: center; gap: 0.5rem }

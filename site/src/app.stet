@@ -1,6 +1,5 @@
-import icons { Icon }
 import widgets/toasts
-import ./session
+import ./dock { Dock }
 import ./stage { Stage }
 
 view Page() {
@@ -11,15 +10,7 @@ view Page() {
       </hgroup>
     </header>
     <Stage/>
-    <footer class="dock">
-      <button class="primary play" on.click={session.play_or_pause()}>
-        if session.is_playing {
-          <Icon name={icons.pause}/>"Pause"
-        } else {
-          <Icon name={icons.play}/>"Play"
-        }
-      </button>
-    </footer>
+    <Dock/>
     <toasts.ToastList/>
   </main>
 }

@@ -6,6 +6,7 @@ import ./lanes { inner_radius, lane_count, turns }
 import ./noise { noise }
 import ./orbit { Grain, Moment, Tick, angle_at, full_turn, ticks_per_moment }
 import ./player { shortest_way }
+import ./rings { Message }
 
 // `speed` is the clock's, in ticks a second.
 pub data Frame { camera: Camera, tick: Tick, speed: F64 }
@@ -15,6 +16,8 @@ pub data Frame { camera: Camera, tick: Tick, speed: F64 }
 const exposure_seconds = 0.03
 const longest_streak = 0.14
 
+const scattered_grains = 2000.0
+
 const radians_per_step = tau / F64(full_turn)
 
 // The rings' own ice, which shows the lanes turning before anything has been written.
@@ -23,22 +26,25 @@ const ice: List<Grain> = List.filled_by(900, index => Grain {
   angle: (noise(index, 21) * F64(full_turn)).to_int_clamped(0, full_turn - 1),
 })
 
+// `share` is how many of the grains to paint, from none at 0 to all at 1.
+data Look { color: Text, brightness: F64, share: F64 = 1.0 }
+
 pub fn paint_ice(pen: CanvasRenderingContext2D, frame: Frame) {
-  pen.stroke_style = "#d9d2e8"
-  paint_grains(pen, frame, ice, 0, 0.17)
+  paint_grains(pen, frame, ice, 0, Look { color: "#d9d2e8", brightness: 0.17 })
 }
 
 // Ink shines as it gathers and dims as it scatters, so the other messages don't drown a clear one.
-pub fn paint_ink(
-  pen: CanvasRenderingContext2D,
-  frame: Frame,
-  grains: [Grain],
-  written: Moment,
-  color: Str,
-) {
-  moments_away = F64(shortest_way(frame.tick, written)) / F64(ticks_per_moment)
-  pen.stroke_style = color
-  paint_grains(pen, frame, grains, written, 0.3 + 0.6 / (1.0 + moments_away * moments_away / 40.0))
+// A large message also thins out as it scatters, where nobody could miss a grain, to save time.
+pub fn paint_ink(pen: CanvasRenderingContext2D, frame: Frame, message: Message) {
+  moments_away = F64(shortest_way(frame.tick, message.moment)) / F64(ticks_per_moment)
+  nearness = 1.0 / (1.0 + moments_away * moments_away / 40.0)
+  look = Look {
+    color: message.tint.color,
+    brightness: 0.28 + 0.58 * nearness,
+    share: max(nearness, scattered_grains / F64(message.grains.size + 1)),
+  }
+
+  paint_grains(pen, frame, message.grains, message.moment, look)
 }
 
 fn paint_grains(
@@ -46,13 +52,17 @@ fn paint_grains(
   frame: Frame,
   grains: [Grain],
   written: Moment,
-  brightness: F64,
+  look: Look,
 ) {
   camera = frame.camera
   grain_size = 0.7 + 0.85 * camera.scale
   sweep = frame.speed.abs() * exposure_seconds * radians_per_step
   pen.line_width = grain_size
+  pen.stroke_style = look.color
   for index, grain in grains {
+    // This steps through the numbers from 0 to 1 in an order that spreads them along a line.
+    if F64(index * 37 % 100) / 100.0 > look.share { continue }
+
     angle = F64(angle_at(grain, written, frame.tick)) * radians_per_step
     radius = F64(inner_radius + grain.lane) + 0.5
     (x, y) = (radius * angle.cos(), -radius * angle.sin())
@@ -62,7 +72,7 @@ fn paint_grains(
     still = grain_size / (radius * camera.scale)
     streak = still + min(sweep * F64(turns(grain.lane)), longest_streak)
     glint = 0.55 + 0.45 * F64(index % 5) / 4.0
-    pen.global_alpha = brightness * glint * (still / streak).sqrt()
+    pen.global_alpha = look.brightness * glint * (still / streak).sqrt()
 
     (dx, dy) = (y * streak / 2.0, -x * streak / 2.0)
     (from_x, from_y) = camera.to_screen(x - dx, y - dy)

@@ -17,8 +17,8 @@ const grains_in_a_dot = 16
 
 // How far a grain may land from its line. The plane is seen at a slant, so the nib is longer in
 // depth, and then looks nearly round.
-const nib_width = 3.0
-const nib_depth = 4.2
+const nib_width = 2.8
+const nib_depth = 3.8
 
 pub fn Point.nearest(x: F64, y: F64) -> Point {
   Point {
@@ -81,6 +81,8 @@ pub fn Line.grains(self) -> List<Grain> {
 // Where a grain lands, from the middle of the nib. Most stay close, which gives a line a firm core.
 fn spray(seed: Int) -> (F64, F64) {
   reach = noise(seed, 0)
-  direction = noise(seed, 1) * tau
+
+  // Turning by the golden angle each time leaves fewer clumps and gaps than chance would.
+  direction = (F64(seed) * 0.381966).floor_mod(1.0) * tau
   (nib_width * reach * direction.cos(), nib_depth * reach * direction.sin())
 }

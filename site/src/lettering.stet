@@ -7,7 +7,7 @@ pub const most_letters = 28
 pub type Unwritable = blank | too_long | no_glyph(Char)
 
 // These are in the alphabet's units.
-const letter_gap = 2.6
+const letter_gap = 2.9
 const space_width = 3.4
 
 const longest_single_row = 13

@@ -15,9 +15,11 @@ pub table Tint | label: Str | color: Literal {
 pub const most_messages = 6
 pub const dust_per_message = 10_000
 
+// `caption` has its words, if they were typed.
 pub data Message {
   key moment: Moment,
   tint: Tint,
+  caption: Text = "",
   lines: List<Line> = [],
   grains: List<Grain> = [],
   dust_used: Int = 0,
@@ -64,25 +66,25 @@ pub fn Rings.refusal_of(self, moment: Moment, dust: Int) -> Refusal? {
   none
 }
 
-// Adds a line to the message at a moment, or starts one there.
-pub fn Rings.write(edit self, moment: Moment, line: Line) {
+// Adds lines to the message at a moment, or starts one there.
+pub fn Rings.write(edit self, moment: Moment, lines: [Line], caption: Str = "") {
   claim if fails { identical(self, old self) } else { @is_taken(moment) }
 
   // Writing one message never disturbs another.
   claim every other in old @messages { other.moment == moment or @messages.has(other) }
 
-  dust = line.dust()
+  dust = lines.sum(line => line.dust())
   if @refusal_of(moment, dust) is some(refusal) { fail refusal }
-  grains = line.grains()
+  grains = lines.flat_map(line => line.grains())
   if grains.is_empty() { fail Refusal.off_the_rings }
 
   place = @messages.find_where(message => message.moment >= moment) else @messages.size
   if not @is_taken(moment) {
-    @messages.insert(place, Message { moment, tint: @tint_at(moment) })
+    @messages.insert(place, Message { moment, tint: @tint_at(moment), caption })
   }
 
   edit message = @messages[place]
-  message.lines.push(line)
+  message.lines.extend(lines)
   message.grains.append(grains)
   message.dust_used += dust
 }

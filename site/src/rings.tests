@@ -5,7 +5,7 @@ pub fn spoke() -> Line { line_through([(0, 200), (0, 400)]) }
 
 pub fn rings_with_spokes(moments: [Moment]) -> Rings {
   var rings = Rings()
-  for moment in moments { rings.write(moment, spoke()) }
+  for moment in moments { rings.write(moment, [spoke()]) }
   rings
 }
 
@@ -26,19 +26,19 @@ test "an erased message gives up its moment and its tint" {
 test "a seventh message is refused, but the six can still be added to" {
   var rings = rings_with_spokes([1, 2, 3, 4, 5, 6])
   expect Set.of(rings.messages.map(message => message.tint)).size == 6
-  expect rings.write(7, spoke()) fails Refusal.too_many_messages
-  rings.write(6, spoke())
+  expect rings.write(7, [spoke()]) fails Refusal.too_many_messages
+  rings.write(6, [spoke()])
   expect rings.messages[5].lines.size == 2
 }
 
 test "a message has only so much dust" {
   var rings = rings_with_spokes(List<Moment>.filled(29, 0))
-  expect rings.write(0, spoke()) fails Refusal.out_of_dust
-  rings.write(1, spoke())
+  expect rings.write(0, [spoke()]) fails Refusal.out_of_dust
+  rings.write(1, [spoke()])
 }
 
 test "a line that misses the rings starts no message" {
   var rings = Rings()
-  expect rings.write(0, line_through([(0, 0), (50, 50)])) fails Refusal.off_the_rings
+  expect rings.write(0, [line_through([(0, 0), (50, 50)])]) fails Refusal.off_the_rings
   expect rings.messages.is_empty()
 }

@@ -19,7 +19,7 @@ pub fn plain_scatter(rings: Rings, moment: Int) -> Int {
 
 test "scatter agrees with a plain count" (first: Moment, second: Moment, moment: Moment) {
   var rings = rings_with_spokes([first])
-  rings.write(second, line_through([(-300, 100), (200, 250)]))
+  rings.write(second, [line_through([(-300, 100), (200, 250)])])
   expect scatter_at(rings, moment) == plain_scatter(rings, moment)
 }
 
@@ -29,7 +29,7 @@ test "empty rings suggest the first moment" {
 
 test "a drawing is least scattered at its own moment, and far more so at the suggested one" {
   var rings = Rings()
-  rings.write(20, line_through([(-150, 230), (-75, 340), (0, 230), (75, 340), (150, 230)]))
+  rings.write(20, [line_through([(-150, 230), (-75, 340), (0, 230), (75, 340), (150, 230)])])
   found = survey(rings)
   expect found.scatter.min() == found.scatter[20]
   expect found.scatter.max() == found.scatter[found.suggested]

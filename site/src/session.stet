@@ -1,20 +1,34 @@
 // The page's state, and everything that a visitor can do to it.
 import widgets/toasts
 import ./ink { Line, Point }
+import ./lettering { lines_for, tidy }
 import ./orbit { Moment }
 import ./player { Player }
-import ./rings { Refusal, Rings }
+import ./rings { Message, Refusal, Rings }
+import ./samples { opening, samples }
+import ./scatter
 
 // A pointer that's down. Until it has `landed` on the rings, its line is just its latest point.
 pub data Stroke { pointer: Int, line: Line, has_landed: Bool = false }
 
-pub var rings = Rings()
-pub var player = Player { tick: 0, mode: :running }
+pub var rings = samples()
+pub var player = opening(is_still: Window.matches_media("(prefers-reduced-motion: reduce)"))
 pub var stroke: Stroke? = none
+
+// The samples make way as soon as the visitor writes something.
+pub var shows_samples = true
 
 pub live moment = @player.moment()
 pub live is_playing = @player.is_playing()
 pub live stops = @rings.moments()
+pub live survey = scatter.survey(@rings)
+
+// The line that's still under the pen.
+pub live wet_ink: Message? = if @stroke is some(stroke) and stroke.has_landed {
+  Message { moment: @moment, tint: @rings.tint_at(@moment), grains: stroke.line.grains() }
+} else {
+  none
+}
 
 pub fn pass_time(ms: Size) { @player.advance(ms, @stops) }
 
@@ -26,6 +40,35 @@ pub fn go_to(target: Moment) {
 pub fn play_or_pause() {
   finish_stroke()
   @player.mode = if @is_playing { :held(@moment) } else { :running }
+}
+
+fn dismiss_samples() {
+  if @shows_samples { @rings = Rings() }
+  @shows_samples = false
+}
+
+// Stops the rings at the suggested moment, ready for the pen.
+pub fn start_message() {
+  finish_stroke()
+  dismiss_samples()
+  if @rings.is_full() { return refuse(:too_many_messages) }
+  go_to(@survey.suggested)
+}
+
+// Typed words are a message of their own. They go where the rings are paused, if that's free, and
+// otherwise at the suggested moment. It returns false if the rings have no room for them.
+pub fn write_words(typed: Str) -> Bool {
+  lines = lines_for(typed)
+  finish_stroke()
+  dismiss_samples()
+  target = if @is_playing or @rings.is_taken(@moment) { @survey.suggested } else { @moment }
+  @rings.write(target, lines, caption: tidy(typed)) catch refusal {
+    refuse(refusal)
+    return false
+  }
+
+  go_to(target)
+  true
 }
 
 table explain(refusal: Refusal) -> Str {
@@ -52,6 +95,7 @@ pub fn move_pen(pointer: Int, point: Point, is_on_rings: Bool) {
     return
   }
 
+  dismiss_samples()
   line = current.line.extended_to(point)
   if @rings.refusal_of(@moment, line.dust()) is some(refusal) {
     finish_stroke()
@@ -72,5 +116,5 @@ pub fn lift_pen(pointer: Int) {
 fn finish_stroke() {
   finished = @stroke.take() else return
   if not finished.has_landed { return }
-  @rings.write(@moment, finished.line) catch refusal { refuse(refusal) }
+  @rings.write(@moment, [finished.line]) catch refusal { refuse(refusal) }
 }

@@ -36,12 +36,6 @@ task keep_backdrop_painted {
   paint_backdrop(pen, @camera, @pixel_ratio)
 }
 
-live wet_ink = if session.stroke is some(stroke) and stroke.has_landed {
-  stroke.line.grains()
-} else {
-  []
-}
-
 // While the rings are held still, none of these changes, and nothing is painted.
 live frame = Frame {
   camera: @camera,
@@ -50,18 +44,16 @@ live frame = Frame {
 }
 
 task keep_dust_painted {
-  restart on @frame, @pixel_ratio, @wet_ink, session.rings
+  restart on @frame, @pixel_ratio, session.wet_ink, session.rings
 
   await next_draw()
   canvas = document.element("canvas#dust")
   pen = fresh_pen(canvas) else return
   pen.global_composite_operation = :lighter
   paint_ice(pen, @frame)
-  for message in session.rings.messages {
-    paint_ink(pen, @frame, message.grains, message.moment, message.tint.color)
-  }
+  for message in session.rings.messages { paint_ink(pen, @frame, message) }
 
-  paint_ink(pen, @frame, @wet_ink, session.moment, session.rings.tint_at(session.moment).color)
+  if session.wet_ink is some(message) { paint_ink(pen, @frame, message) }
   paint_glow(canvas)
 }
 

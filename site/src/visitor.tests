@@ -54,3 +54,15 @@ pub fn is_seen_within(seconds: Int, condition: fn() -> Bool) -> Bool {
 
   false
 }
+
+// It waits for the rings to reach the words' moment.
+pub fn type_words(tab: BrowserTab, words: Str) {
+  tab.type("Words to write", words)
+  tab.click("Write")
+  wait(3s)
+}
+
+// "HELLO, EARTH" has the stem of an H at each end.
+pub fn shows_greeting(tab: BrowserTab) -> Bool {
+  [-260.0, 260.0].all(x => has_ink(tab, x, 190.0) and has_ink(tab, x, 225.0))
+}
