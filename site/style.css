@@ -41,7 +41,3 @@ h1 em { display: block; font-size: 1.75em; color: #ffe3b0 }
 .stage { position: relative; overflow: hidden; cursor: crosshair; touch-action: none; user-select: none }
 .stage canvas { position: absolute; inset: 0; width: 100%; height: 100% }
 #glow { filter: blur(8px) saturate(1.8); mix-blend-mode: screen }
-
-.dock { padding: 0.5rem 1.75rem 1.25rem }
-.play { min-width: 6.5rem }
-.transport, .desk, .words { display: flex; align-items: center; gap: 0.5rem }

@@ -2,17 +2,51 @@
 import icons { Icon }
 import ./lettering { Unwritable, most_letters }
 import ./session
+import ./timeline { Legend, Timeline }
 
 pub view Dock() {
   <footer class="dock">
+    <p class="hint" role="status">{hint()}</p>
     <div class="transport">
       <PlayButton/>
+      <div class="cycle"><Timeline/><Legend/></div>
     </div>
     <div class="desk">
-      <button on.click={session.start_message()}><Icon name={icons.pen_line}/>"New message"</button>
+      <button class="new" on.click={session.start_message()}>
+        <Icon name={icons.pen_line}/>"New message"
+      </button>
       <WordsForm/>
     </div>
   </footer>
+}
+
+// What to do next.
+fn hint() -> Str {
+  if session.shows_samples {
+    return "Draw on the rings, or type a few words. They’ll scatter, and then return."
+  }
+
+  if session.stops.is_empty() {
+    return "The rings are yours. Draw across them, or type a few words."
+  }
+
+  if session.is_playing {
+    return "Inner lanes outrun outer ones, and all of them realign once in a cycle."
+  }
+
+  if session.rings.is_taken(session.moment) {
+    return "This message gathers here. Add to it, or press Play to let it go."
+  }
+
+  if session.rings.is_full() {
+    return "The rings are full. Erase a message to write another."
+  }
+
+  if session.moment == session.survey.suggested {
+    return "Your dust is at its most scattered. Write the next message here."
+  }
+
+  "This moment is free. What you write now will gather here in every cycle."
 }
 
 view PlayButton() {

@@ -12,7 +12,7 @@ import ./scatter
 pub data Stroke { pointer: Int, line: Line, has_landed: Bool = false }
 
 pub var rings = samples()
-pub var player = opening(is_still: Window.matches_media("(prefers-reduced-motion: reduce)"))
+pub var player = opening(is_still: prefers_stillness())
 pub var stroke: Stroke? = none
 
 // The samples make way as soon as the visitor writes something.
@@ -22,6 +22,7 @@ pub live moment = @player.moment()
 pub live is_playing = @player.is_playing()
 pub live stops = @rings.moments()
 pub live survey = scatter.survey(@rings)
+pub live has_suggestion = not (@shows_samples or @stops.is_empty() or @rings.is_full())
 
 // The line that's still under the pen.
 pub live wet_ink: Message? = if @stroke is some(stroke) and stroke.has_landed {
@@ -30,16 +31,18 @@ pub live wet_ink: Message? = if @stroke is some(stroke) and stroke.has_landed {
   none
 }
 
+fn prefers_stillness() -> Bool { Window.matches_media("(prefers-reduced-motion: reduce)") }
+
 pub fn pass_time(ms: Size) { @player.advance(ms, @stops) }
 
 pub fn go_to(target: Moment) {
   finish_stroke()
-  @player.mode = :held(target)
+  if prefers_stillness() { @player = Player.held_at(target) } else { @player.mode = :held(target) }
 }
 
 pub fn play_or_pause() {
   finish_stroke()
-  @player.mode = if @is_playing { :held(@moment) } else { :running }
+  if @is_playing { go_to(@moment) } else { @player.mode = :running }
 }
 
 fn dismiss_samples() {

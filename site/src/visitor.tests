@@ -66,3 +66,8 @@ pub fn type_words(tab: BrowserTab, words: Str) {
 pub fn shows_greeting(tab: BrowserTab) -> Bool {
   [-260.0, 260.0].all(x => has_ink(tab, x, 190.0) and has_ink(tab, x, 225.0))
 }
+
+pub fn go_to_moment(tab: BrowserTab, moment: Int) {
+  tab.type("Moment in the cycle", "{moment}")
+  wait(3s)
+}

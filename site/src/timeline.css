@@ -1,0 +1,39 @@
+.timeline { position: relative; flex: 1; height: 2.6rem; border-radius: 4px }
+.timeline:has(:focus-visible) { outline: 2px solid var(--ring); outline-offset: 3px }
+
+.bars { position: absolute; inset: 0.9rem 0 0; display: flex; align-items: end }
+.bars span {
+  flex: 1;
+  background: linear-gradient(#7b7fae, #33365c) center / 58% 100% no-repeat;
+  transition: height 0.5s;
+}
+
+.pin, .playhead, .suggestion { position: absolute; top: 0; translate: -50% 0 }
+.pin { bottom: 0; width: 2px; background: currentColor }
+.pin::before {
+  content: "";
+  position: absolute;
+  inset: 0 -4px auto;
+  height: 10px;
+  border-radius: 50%;
+  background: currentColor;
+  box-shadow: 0 0 10px currentColor;
+}
+
+.suggestion { font-size: 0.85rem; line-height: 0.8rem }
+.playhead {
+  top: 0.7rem;
+  bottom: -0.3rem;
+  width: 4px;
+  border-radius: 2px;
+  background: white;
+  box-shadow: 0 0 0 1px var(--space), 0 0 12px white;
+}
+
+/* The real slider lies unseen over the drawing. Its thumb is one bar wide, so that the two agree. */
+input { position: absolute; inset: 0; width: 100%; height: 100%; margin: 0; padding: 0; opacity: 0; appearance: none; cursor: pointer }
+input::-webkit-slider-thumb { appearance: none; width: calc(100% / 127); height: 2.6rem; border: 0 }
+input::-moz-range-thumb { width: 4px; height: 2.6rem; border: 0 }
+
+.legend { display: flex; gap: 1.25rem; color: var(--dim); font-size: 0.78rem; white-space: nowrap; font-variant-numeric: tabular-nums }
+.now { margin-inline-end: auto }

@@ -1,0 +1,90 @@
+import test_tabs { BrowserTab, css, wait }
+import ./ink { line_through }
+import ./rings { Rings }
+import ./scatter { plain_scatter }
+import ./visitor { draw_bar, go_to_moment, is_seen_within, open_page, shows_bar }
+
+with test_tabs
+
+expect bar_heights([10, 30, 20]) == [14.0, 100.0, 57.0]
+expect bar_heights([0, 0]) == [14.0, 14.0]
+
+fn page_with_two_bars() -> BrowserTab {
+  tab = open_page()
+  go_to_moment(tab, 20)
+  draw_bar(tab, -100)
+  go_to_moment(tab, 70)
+  draw_bar(tab, 100)
+  tab
+}
+
+// The moment whose bar an element is drawn over, counting from 1.
+fn moments_under(tab: BrowserTab, selector: Str) -> List<Int> {
+  strip = tab.bounding_box(css(".bars"))
+  tab.bounding_boxes(css(selector))
+    .map(box => ((box.x + box.width / 2.0 - strip.x) / strip.width * 127.0).ceil().to_int_clamped())
+}
+
+test "the timeline marks each message, and the free moment where they're most scattered" {
+  tab = page_with_two_bars()
+  var model = Rings()
+  model.write(19, [line_through([(-100, 220), (-100, 340)])])
+  model.write(69, [line_through([(100, 220), (100, 340)])])
+  scatter = List.filled_by(127, moment => plain_scatter(model, moment))
+  best = 1 + (scatter.find(scatter.max() else 0) else panic("it's in the list"))
+
+  expect moments_under(tab, ".pin") == [20, 70] and moments_under(tab, ".playhead") == [70]
+  expect moments_under(tab, ".suggestion") == [best]
+  expect tab.texts(css(".best")) == ["✦ Most scattered at {best}"]
+  for moment in [5, 20, 45, best] {
+    height = bar_heights(scatter)[moment - 1].round_to(1)
+    expect tab.attribute(css(".bars span:nth-child({moment})"), "style")
+      == "height: {height.without_exponent()}%;"
+  }
+
+  tab.click("New message")
+  expect tab.texts(css(".now")) == ["Moment {best} of 127"]
+  expect tab.is_visible("Your dust is at its most scattered. Write the next message here.")
+}
+
+test "two messages play in turn, and each is scrambled while the other is clear" {
+  set_time_limit(120s)
+  tab = page_with_two_bars()
+  tab.click("Play")
+  expect is_seen_within(25, () => shows_bar(tab, -100))
+  expect not shows_bar(tab, 100) and tab.value("Moment in the cycle") == "20"
+  expect is_seen_within(25, () => shows_bar(tab, 100))
+  expect not shows_bar(tab, -100) and tab.value("Moment in the cycle") == "70"
+}
+
+test "a click on a bar goes to that bar's moment" {
+  tab = open_page()
+  strip = tab.bounding_box(css(".timeline"))
+  for moment in [1, 9, 64, 120, 127] {
+    tab.point_at(css(".timeline"), strip.width * (F64(moment) - 0.5) / 127.0, 25.0)
+    tab.pointer_down()
+    tab.pointer_up()
+    expect tab.texts(css(".now")) == ["Moment {moment} of 127"] and tab.is_visible("Play")
+  }
+}
+
+test "a line that's begun while the rings are still gliding belongs to the chosen moment" {
+  tab = open_page()
+  tab.type("Moment in the cycle", "80")
+  draw_bar(tab, 0)
+  wait(3s)
+  expect moments_under(tab, ".pin") == [80] and shows_bar(tab, 0)
+}
+
+test "one moment along, a message is scrambled and the moment is free" {
+  tab = open_page()
+  draw_bar(tab, 0)
+  expect tab.is_visible("This message gathers here. Add to it, or press Play to let it go.")
+  tab.press_in("Moment in the cycle", "right")
+  wait(1s)
+  expect not shows_bar(tab, 0)
+  expect tab.is_visible("This moment is free. What you write now will gather here in every cycle.")
+  tab.press("left")
+  wait(1s)
+  expect shows_bar(tab, 0)
+}
