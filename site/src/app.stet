@@ -1,6 +1,7 @@
 import widgets/toasts
 import ./dock { Dock }
 import ./stage { Stage }
+import ./toolbar { Toolbar }
 
 view Page() {
   <main class="dark">
@@ -8,6 +9,7 @@ view Page() {
       <hgroup>
         <h1>"Written in " <em>"Saturn’s Rings"</em></h1>
       </hgroup>
+      <Toolbar/>
     </header>
     <Stage/>
     <Dock/>

@@ -14,6 +14,11 @@ pub fn Player.held_at(moment: Moment) -> Player {
   Player { tick: tick_of(moment), mode: :held(moment) }
 }
 
+// Starts where the message at this moment is a spiral that's about to unwind.
+pub fn Player.approaching(moment: Moment) -> Player {
+  Player { tick: (tick_of(moment) - 2 * ticks_per_moment).floor_mod(cycle), mode: :running }
+}
+
 pub fn Player.is_playing(self) -> Bool { @mode is not :held(_) }
 
 // The moment that it's held at, or else the nearest one.

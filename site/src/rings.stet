@@ -66,8 +66,14 @@ pub fn Rings.refusal_of(self, moment: Moment, dust: Int) -> Refusal? {
   none
 }
 
-// Adds lines to the message at a moment, or starts one there.
-pub fn Rings.write(edit self, moment: Moment, lines: [Line], caption: Str = "") {
+// Adds lines to the message at a moment, or starts one there with this caption and tint.
+pub fn Rings.write(
+  edit self,
+  moment: Moment,
+  lines: [Line],
+  caption: Str = "",
+  tint: Tint? = none,
+) {
   claim if fails { identical(self, old self) } else { @is_taken(moment) }
 
   // Writing one message never disturbs another.
@@ -80,7 +86,7 @@ pub fn Rings.write(edit self, moment: Moment, lines: [Line], caption: Str = "") 
 
   place = @messages.find_where(message => message.moment >= moment) else @messages.size
   if not @is_taken(moment) {
-    @messages.insert(place, Message { moment, tint: @tint_at(moment), caption })
+    @messages.insert(place, Message { moment, tint: tint else @tint_at(moment), caption })
   }
 
   edit message = @messages[place]

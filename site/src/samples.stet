@@ -1,13 +1,10 @@
 // What the rings say to somebody who has written nothing yet.
 import ./lettering { lines_for }
-import ./orbit { Moment, tick_of, ticks_per_moment }
-import ./player { Player }
+import ./orbit { Moment }
 import ./rings { Rings }
 
-const first_moment: Moment = 12
-
 const greetings: List<(Moment, Text)> = [
-  (first_moment, "HELLO, EARTH"),
+  (12, "HELLO, EARTH"),
   (52, "NOTHING HERE IS EVER LOST"),
   (96, "YOUR TURN"),
 ]
@@ -21,10 +18,4 @@ pub fn samples() -> Rings {
   }
 
   rings
-}
-
-// The page opens on a spiral that's about to unwind, unless the visitor prefers things still.
-pub fn opening(is_still: Bool) -> Player {
-  if is_still { return Player.held_at(first_moment) }
-  Player { tick: tick_of(first_moment) - 2 * ticks_per_moment, mode: :running }
 }

@@ -1,34 +1,70 @@
 // The page's state, and everything that a visitor can do to it.
 import widgets/toasts
 import ./ink { Line, Point }
+import ./keeping
 import ./lettering { lines_for, tidy }
 import ./orbit { Moment }
+import ./packing { pack, unpack }
 import ./player { Player }
 import ./rings { Message, Refusal, Rings }
-import ./samples { opening, samples }
+import ./samples { samples }
 import ./scatter
 
 // A pointer that's down. Until it has `landed` on the rings, its line is just its latest point.
 pub data Stroke { pointer: Int, line: Line, has_landed: Bool = false }
 
-pub var rings = samples()
-pub var player = opening(is_still: prefers_stillness())
+pub var rings = Rings()
+pub var player = Player.held_at(0)
 pub var stroke: Stroke? = none
 
 // The samples make way as soon as the visitor writes something.
-pub var shows_samples = true
+pub var shows_samples = false
+
+// The text that the rings were last read from or kept as.
+var packed: Text? = none
 
 pub live moment = @player.moment()
 pub live is_playing = @player.is_playing()
 pub live stops = @rings.moments()
 pub live survey = scatter.survey(@rings)
-pub live has_suggestion = not (@shows_samples or @stops.is_empty() or @rings.is_full())
+pub live has_writing = not (@shows_samples or @stops.is_empty())
+pub live has_suggestion = @has_writing and not @rings.is_full()
 
 // The line that's still under the pen.
 pub live wet_ink: Message? = if @stroke is some(stroke) and stroke.has_landed {
   Message { moment: @moment, tint: @rings.tint_at(@moment), grains: stroke.line.grains() }
 } else {
   none
+}
+
+// This runs as the page opens, when a link is followed, and when another tab saves.
+task read_kept_rings {
+  restart on keeping.kept
+
+  if @packed == keeping.kept { return }
+  found = unpack(keeping.kept)
+  if found is none and keeping.is_guest {
+    toasts.show("That link is damaged. Part of it may have been cut off.", kind: :error)
+    keeping.drop_link()
+    return
+  }
+
+  @packed = keeping.kept
+  open(found else Rings())
+}
+
+fn open(found: Rings) {
+  @stroke = none
+  @shows_samples = found.messages.is_empty()
+  @rings = if @shows_samples { samples() } else { found }
+  first = @rings.messages[0].moment
+  @player = if prefers_stillness() { Player.held_at(first) } else { Player.approaching(first) }
+}
+
+fn keep_rings() {
+  text = pack(@rings)
+  @packed = text
+  keeping.keep(text)
 }
 
 fn prefers_stillness() -> Bool { Window.matches_media("(prefers-reduced-motion: reduce)") }
@@ -70,6 +106,7 @@ pub fn write_words(typed: Str) -> Bool {
     return false
   }
 
+  keep_rings()
   go_to(target)
   true
 }
@@ -119,5 +156,6 @@ pub fn lift_pen(pointer: Int) {
 fn finish_stroke() {
   finished = @stroke.take() else return
   if not finished.has_landed { return }
-  @rings.write(@moment, [finished.line]) catch refusal { refuse(refusal) }
+  @rings.write(@moment, [finished.line]) catch refusal { return refuse(refusal) }
+  keep_rings()
 }

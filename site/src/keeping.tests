@@ -1,0 +1,69 @@
+import test_tabs { BrowserTab, css, wait }
+import ./visitor { draw_bar, go_to_moment, is_seen_within, open_page, shows_bar, shows_greeting }
+
+with test_tabs
+
+// The address of a link to rings that have one bar, at moment 40.
+fn shared_bar(x: Int) -> Text {
+  tab = open_page(browser: "sender")
+  expect tab.is_disabled("Share")
+  go_to_moment(tab, 40)
+  draw_bar(tab, x)
+  tab.click("Share")
+  expect tab.is_visible("Link copied. Whoever opens it will see these rings.")
+  link = tab.copied() else panic("nothing was copied")
+  tab.close()
+  "/#{link.cut('#').1 else ""}"
+}
+
+fn gathers_bar(tab: BrowserTab, x: Int) -> Bool { is_seen_within(5, () => shows_bar(tab, x)) }
+
+test "a drawing is still there after a reload, at its own moment" {
+  tab = open_page()
+  go_to_moment(tab, 90)
+  draw_bar(tab, 50)
+  tab.reload()
+  expect gathers_bar(tab, 50) and tab.value("Moment in the cycle") == "90"
+}
+
+test "two tabs keep each other's messages" {
+  (first, second) = (open_page(), open_page())
+  go_to_moment(first, 10)
+  draw_bar(first, -100)
+  go_to_moment(second, 60)
+  draw_bar(second, 100)
+  wait(400ms)
+  expect first.count(css(".pin")) == 2 and second.count(css(".pin")) == 2
+}
+
+test "a reply to a link stays in the link, and leaves the visitor's own rings alone" {
+  set_time_limit(120s)
+  address = shared_bar(-100)
+  tab = open_page()
+  draw_bar(tab, 100)
+  tab.visit(address)
+  expect gathers_bar(tab, -100) and not shows_bar(tab, 100)
+
+  draw_bar(tab, 0)
+  tab.reload()
+  expect gathers_bar(tab, 0) and shows_bar(tab, -100)
+
+  tab.click("Go to my own")
+  expect gathers_bar(tab, 100) and not shows_bar(tab, 0) and tab.count(css(".pin")) == 1
+  expect not tab.is_visible("Go to my own")
+}
+
+test "a link that was cut short says so" {
+  address = shared_bar(0)
+  tab = open_page(address: address[..address.size - 4])
+  expect tab.is_visible("That link is damaged. Part of it may have been cut off.")
+  expect is_seen_within(5, () => shows_greeting(tab)) and not tab.is_visible("Go to my own")
+}
+
+test "with the storage full, drawing still works" {
+  tab = open_page()
+  tab.set_storage_full(true)
+  draw_bar(tab, -100)
+  draw_bar(tab, 100)
+  expect shows_bar(tab, -100) and shows_bar(tab, 100)
+}

@@ -1,0 +1,43 @@
+// The buttons in the top corner.
+import icons { Icon }
+import widgets/dialog
+import widgets/toasts
+import ./keeping
+import ./packing { pack }
+import ./session
+
+// A link that the browser wouldn't copy, and that's shown instead.
+var uncopied_link: Text? = none
+
+action share() {
+  skip if running
+
+  link = keeping.link_to(pack(session.rings))
+  if await Clipboard.write(link) {
+    toasts.show("Link copied. Whoever opens it will see these rings.", kind: :success)
+  } else {
+    @uncopied_link = link
+  }
+}
+
+pub view Toolbar() {
+  <div class="toolbar">
+    <div class="tools">
+      <button disabled={not session.has_writing} on.click={share()}>
+        <Icon name={icons.link}/>"Share"
+      </button>
+    </div>
+    if keeping.is_guest {
+      <p class="guest">
+        "These rings came by link. "
+        <button class="link" on.click={keeping.leave_link()}>"Go to my own"</button>
+      </p>
+    }
+  </div>
+  if @uncopied_link is some(link) {
+    <dialog.Dialog aria-label="Share these rings" class="stack" on.close={@uncopied_link = none}>
+      <label>"Copy this link to share your rings" <input readonly value={link} autofocus/></label>
+      <button on.click={@uncopied_link = none}>"Done"</button>
+    </dialog.Dialog>
+  }
+}
