@@ -41,3 +41,6 @@ h1 em { display: block; font-size: 1.75em; color: #ffe3b0 }
 .stage { position: relative; overflow: hidden; cursor: crosshair; touch-action: none; user-select: none }
 .stage canvas { position: absolute; inset: 0; width: 100%; height: 100% }
 #glow { filter: blur(8px) saturate(1.8); mix-blend-mode: screen }
+
+/* At the bottom, a toast would cover the controls. */
+.toasts { --toasts-inset: 4rem 1.75rem auto auto }

@@ -1,4 +1,5 @@
 import widgets/toasts
+import widgets/tooltips
 import ./dock { Dock }
 import ./stage { Stage }
 import ./toolbar { Toolbar }
@@ -14,5 +15,6 @@ view Page() {
     <Stage/>
     <Dock/>
     <toasts.ToastList/>
+    <tooltips.Tooltips/>
   </main>
 }

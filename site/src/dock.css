@@ -21,8 +21,7 @@
 .play { width: 6.75rem; height: 2.75rem; border-radius: 2rem; font-size: 1rem }
 
 .desk { display: flex; align-items: center; gap: 0.5rem; height: 2.75rem }
-.desk button, .desk input { height: 2.5rem }
-.new { margin-inline-start: auto }
+.new, .words button, .words input { height: 2.5rem }
 
 .words { position: relative; display: flex; gap: 0.5rem }
 .words input { width: 11.5rem }

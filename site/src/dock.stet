@@ -2,6 +2,7 @@
 import icons { Icon }
 import ./lettering { Unwritable, most_letters }
 import ./session
+import ./shelf { Shelf }
 import ./timeline { Legend, Timeline }
 
 pub view Dock() {
@@ -12,6 +13,7 @@ pub view Dock() {
       <div class="cycle"><Timeline/><Legend/></div>
     </div>
     <div class="desk">
+      <Shelf/>
       <button class="new" on.click={session.start_message()}>
         <Icon name={icons.pen_line}/>"New message"
       </button>

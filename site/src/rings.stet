@@ -49,6 +49,13 @@ pub fn Rings.is_full(self) -> Bool { @messages.size == most_messages }
 
 pub fn Rings.moments(self) -> List<Moment> { @messages.map(message => message.moment) }
 
+// The earliest moment at which two sets of rings have different messages.
+pub fn Rings.first_difference(self, other: Rings) -> Moment? {
+  (@moments() + other.moments())
+    .filter(moment => @message_at(moment) != other.message_at(moment))
+    .min()
+}
+
 pub fn Rings.dust_left(self, moment: Moment) -> Int {
   dust_per_message - (@message_at(moment)?.dust_used else 0)
 }

@@ -42,3 +42,7 @@ test "a line that misses the rings starts no message" {
   expect rings.write(0, [line_through([(0, 0), (50, 50)])]) fails Refusal.off_the_rings
   expect rings.messages.is_empty()
 }
+
+expect rings_with_spokes([1, 5]).first_difference(rings_with_spokes([1, 5])) is none
+expect rings_with_spokes([1, 5]).first_difference(rings_with_spokes([1, 5, 5])) == 5
+expect rings_with_spokes([9]).first_difference(rings_with_spokes([9, 3, 7])) == 3

@@ -1,4 +1,5 @@
 // The page's state, and everything that a visitor can do to it.
+import extra/undo { History }
 import widgets/toasts
 import ./ink { Line, Point }
 import ./keeping
@@ -23,10 +24,15 @@ pub var shows_samples = false
 // The text that the rings were last read from or kept as.
 var packed: Text? = none
 
+// Its steps are packed too, which makes them far smaller than the grains would.
+var history = History<Text>.new(max_steps: 200)
+
 pub live moment = @player.moment()
 pub live is_playing = @player.is_playing()
 pub live stops = @rings.moments()
 pub live survey = scatter.survey(@rings)
+pub live can_undo = @history.can_undo()
+pub live can_redo = @history.can_redo()
 pub live has_writing = not (@shows_samples or @stops.is_empty())
 pub live has_suggestion = @has_writing and not @rings.is_full()
 
@@ -55,6 +61,7 @@ task read_kept_rings {
 
 fn open(found: Rings) {
   @stroke = none
+  @history.clear()
   @shows_samples = found.messages.is_empty()
   @rings = if @shows_samples { samples() } else { found }
   first = @rings.messages[0].moment
@@ -65,6 +72,45 @@ fn keep_rings() {
   text = pack(@rings)
   @packed = text
   keeping.keep(text)
+}
+
+// Follows each change to the rings, and makes it one step for Undo.
+fn commit() {
+  @history.record(@packed else "")
+  keep_rings()
+}
+
+pub fn undo() {
+  finish_stroke()
+  var text = pack(@rings)
+  if @history.undo(edit text) { restore(text) }
+}
+
+pub fn redo() {
+  finish_stroke()
+  var text = pack(@rings)
+  if @history.redo(edit text) { restore(text) }
+}
+
+// It goes to the message that changed, which would otherwise be dust among the others.
+fn restore(text: Str) {
+  restored = unpack(text) else Rings()
+  changed = @rings.first_difference(restored)
+  @rings = restored
+  keep_rings()
+  if changed is some(target) { go_to(target) }
+}
+
+pub fn erase(target: Moment) {
+  finish_stroke()
+  @rings.erase(target)
+  commit()
+}
+
+pub fn clear() {
+  finish_stroke()
+  @rings = Rings()
+  commit()
 }
 
 fn prefers_stillness() -> Bool { Window.matches_media("(prefers-reduced-motion: reduce)") }
@@ -106,7 +152,7 @@ pub fn write_words(typed: Str) -> Bool {
     return false
   }
 
-  keep_rings()
+  commit()
   go_to(target)
   true
 }
@@ -157,5 +203,5 @@ fn finish_stroke() {
   finished = @stroke.take() else return
   if not finished.has_landed { return }
   @rings.write(@moment, [finished.line]) catch refusal { return refuse(refusal) }
-  keep_rings()
+  commit()
 }

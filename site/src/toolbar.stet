@@ -23,6 +23,15 @@ action share() {
 pub view Toolbar() {
   <div class="toolbar">
     <div class="tools">
+      <Tool label="Undo" disabled={not session.can_undo} on.click={session.undo()}>
+        <Icon name={icons.undo_2}/>
+      </Tool>
+      <Tool label="Redo" disabled={not session.can_redo} on.click={session.redo()}>
+        <Icon name={icons.redo_2}/>
+      </Tool>
+      <Tool label="Erase everything" disabled={not session.has_writing} on.click={session.clear()}>
+        <Icon name={icons.eraser}/>
+      </Tool>
       <button disabled={not session.has_writing} on.click={share()}>
         <Icon name={icons.link}/>"Share"
       </button>
@@ -40,4 +49,8 @@ pub view Toolbar() {
       <button on.click={@uncopied_link = none}>"Done"</button>
     </dialog.Dialog>
   }
+}
+
+view Tool(label: Str, children: view(), ...button) {
+  <button class="ghost icon" aria-label={label} data-tip={label} ...>children()</button>
 }

@@ -1,0 +1,42 @@
+import test_tabs { wait }
+import ./visitor { draw_bar, go_to_moment, open_page, shows_bar }
+
+with test_tabs
+
+test "undo and redo take one line at a time, and a new line ends the redos" {
+  tab = open_page()
+  expect tab.is_disabled("Undo") and tab.is_disabled("Erase everything")
+  draw_bar(tab, -100)
+  draw_bar(tab, 100)
+  tab.click("Undo")
+  expect shows_bar(tab, -100) and not shows_bar(tab, 100)
+  tab.click("Undo")
+  expect not shows_bar(tab, -100) and tab.is_disabled("Undo") and tab.is_disabled("Share")
+  tab.click("Redo")
+  expect shows_bar(tab, -100) and not shows_bar(tab, 100)
+  draw_bar(tab, 0)
+  expect tab.is_disabled("Redo")
+}
+
+test "undoing an erasure brings the message back, shows it and saves it" {
+  tab = open_page()
+  go_to_moment(tab, 20)
+  draw_bar(tab, 0)
+  go_to_moment(tab, 25)
+  tab.click(each("Erase everything", "Erase the gold drawing"))
+  expect tab.is_visible("The rings are yours. Draw across them, or type a few words.")
+  tab.click("Undo")
+  wait(2s)
+  expect shows_bar(tab, 0) and tab.value("Moment in the cycle") == "20"
+  tab.reload()
+  expect tab.is_visible("Show the gold drawing")
+}
+
+test "undo can't take back what another tab has written" {
+  (first, second) = (open_page(), open_page())
+  draw_bar(first, 0)
+  expect first.is_enabled("Undo")
+  draw_bar(second, 100)
+  wait(400ms)
+  expect first.is_disabled("Undo")
+}
