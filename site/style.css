@@ -44,3 +44,25 @@ h1 em { display: block; font-size: 1.75em; color: #ffe3b0 }
 
 /* At the bottom, a toast would cover the controls. */
 .toasts { --toasts-inset: 4rem 1.75rem auto auto }
+
+dialog, .toast { background: #14162c }
+
+.help { width: 34rem; line-height: 1.55 }
+.help h2 { font: italic 1.7rem var(--font-heading) }
+.help p { color: var(--starlight) }
+.help strong { color: #ffe3b0 }
+
+@media (max-width: 44rem) {
+  main > header { gap: 0; padding: 0.9rem }
+  h1 { font-size: 0.85rem; white-space: nowrap }
+  .toasts { --toasts-inset: 4rem 0.9rem auto auto }
+}
+
+@media (max-width: 60rem) and (min-height: 31rem) {
+  .stage { margin-top: 3.5rem }
+}
+
+@media (max-height: 31rem) {
+  main > header { padding: 0.6rem 1rem }
+  h1 { font-size: 0.85rem }
+}

@@ -1,19 +1,19 @@
 import widgets/toasts
 import widgets/tooltips
 import ./dock { Dock }
+import ./help { Help, press_key }
 import ./stage { Stage }
 import ./toolbar { Toolbar }
 
 view Page() {
-  <main class="dark">
+  <main class="dark" on.keydown={press_key(event)}>
     <header>
-      <hgroup>
-        <h1>"Written in " <em>"Saturn’s Rings"</em></h1>
-      </hgroup>
+      <h1>"Written in " <em>"Saturn’s Rings"</em></h1>
       <Toolbar/>
     </header>
     <Stage/>
     <Dock/>
+    <Help/>
     <toasts.ToastList/>
     <tooltips.Tooltips/>
   </main>

@@ -1,4 +1,4 @@
-import test_tabs { open_blank_tab, wait }
+import test_tabs { css, open_blank_tab, wait }
 import ./visitor { draw_bar, is_seen_within, open_page, shows_bar, shows_greeting }
 
 with test_tabs
@@ -24,4 +24,32 @@ test "somebody who prefers less motion finds the greeting clear and still" {
   tab.visit("/")
   wait(200ms)
   expect tab.is_visible("Play") and shows_greeting(tab)
+}
+
+test "the page fits small screens, and the picture keeps its size as messages are added" {
+  tab = open_page()
+  (width, height) = each((360, 640), (820, 380), (768, 1024))
+  tab.resize(width, height)
+  wait(400ms)
+  stage = tab.bounding_box(css(".stage"))
+  for words in ["1", "2", "3", "4", "5", "6"] {
+    tab.type("Words to write", words)
+    tab.click("Write")
+    expect tab.bounding_box(css(".stage")) == stage
+  }
+
+  expect not tab.overflows_horizontally(css("html")) and stage.height > F64(height) / 2.0
+}
+
+test "a drawing stays in its place on the rings when the window changes" {
+  tab = open_page()
+  draw_bar(tab, 150)
+  tab.resize(700, 900, pixel_ratio: 2.0)
+  wait(400ms)
+  expect shows_bar(tab, 150)
+}
+
+test "nothing panics, whatever is pressed" {
+  set_time_limit(120s)
+  open_page().run_random_steps(40)
 }

@@ -36,3 +36,26 @@
   color: #ffd0de;
   background: #2a1424;
 }
+
+/* The shelf gets a row of its own. */
+@media (max-width: 60rem) and (min-height: 31rem) {
+  .desk { display: grid; grid-template-columns: auto minmax(0, 1fr); height: auto }
+  .desk > :global(.shelf) { grid-column: 1 / -1 }
+  .words input { flex: 1; width: 0 }
+}
+
+@media (max-width: 44rem) {
+  .dock { gap: 0.75rem; padding-inline: 0.9rem }
+  .hint { height: 2.5rem; font-size: 1.05rem; text-wrap: balance }
+  .transport { gap: 0.75rem }
+  .play { width: 2.75rem; padding: 0 }
+  .play :global(svg) { margin: 0 }
+  .play span { position: absolute; opacity: 0; font-size: 0 }
+  .new { padding-inline: 0.6rem }
+}
+
+/* A phone on its side needs all of its height for the picture. */
+@media (max-height: 31rem) {
+  .dock { gap: 0.2rem; padding-bottom: 0.3rem }
+  .hint { display: none }
+}

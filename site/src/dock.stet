@@ -54,9 +54,9 @@ fn hint() -> Str {
 view PlayButton() {
   <button class="primary play" on.click={session.play_or_pause()}>
     if session.is_playing {
-      <Icon name={icons.pause}/>"Pause"
+      <Icon name={icons.pause}/><span>"Pause"</span>
     } else {
-      <Icon name={icons.play}/>"Play"
+      <Icon name={icons.play}/><span>"Play"</span>
     }
   </button>
 }
@@ -86,7 +86,7 @@ view WordsForm() {
     <input
       aria-label="Words to write"
       aria-invalid={@problem is not none}
-      placeholder="Or type a few words"
+      placeholder="Type a message"
       autocomplete="off"
       value={edit @typed}
     />

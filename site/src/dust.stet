@@ -55,7 +55,7 @@ fn paint_grains(
   look: Look,
 ) {
   camera = frame.camera
-  grain_size = 0.7 + 0.85 * camera.scale
+  grain_size = 0.45 + camera.scale
   sweep = frame.speed.abs() * exposure_seconds * radians_per_step
   pen.line_width = grain_size
   pen.stroke_style = look.color

@@ -2,3 +2,15 @@
 .tools { display: flex; gap: 0.25rem }
 .tools, .guest, dialog { pointer-events: auto }
 .guest { color: var(--dim); font-size: 0.8rem; text-align: end }
+
+@media (max-width: 44rem) {
+  .tools { gap: 0 }
+  .tools button { width: 2.35rem; min-width: 0; padding: 0 }
+  .share :global(svg) { margin: 0 }
+  .share span { position: absolute; opacity: 0; font-size: 0 }
+}
+
+/* A low window has its empty sky beside the rings, and not above them. */
+@media (max-height: 31rem) {
+  .tools { flex-wrap: wrap; justify-content: end; width: 6.5rem }
+}

@@ -2,6 +2,7 @@
 import icons { Icon }
 import widgets/dialog
 import widgets/toasts
+import ./help { show_help }
 import ./keeping
 import ./packing { pack }
 import ./session
@@ -30,10 +31,11 @@ pub view Toolbar() {
         <Icon name={icons.redo_2}/>
       </Tool>
       <Tool label="Erase everything" disabled={not session.has_writing} on.click={session.clear()}>
-        <Icon name={icons.eraser}/>
+        <Icon name={icons.trash_2}/>
       </Tool>
-      <button disabled={not session.has_writing} on.click={share()}>
-        <Icon name={icons.link}/>"Share"
+      <Tool label="How it works" on.click={show_help()}><Icon name={icons.info}/></Tool>
+      <button class="share" disabled={not session.has_writing} on.click={share()}>
+        <Icon name={icons.link}/><span>"Share"</span>
       </button>
     </div>
     if keeping.is_guest {
