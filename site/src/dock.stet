@@ -1,5 +1,6 @@
 // The controls under the picture.
 import icons { Icon }
+import ./clock
 import ./lettering { Unwritable, most_letters }
 import ./session
 import ./shelf { Shelf }
@@ -32,11 +33,11 @@ fn hint() -> Str {
     return "The rings are yours. Draw across them, or type a few words."
   }
 
-  if session.is_playing {
+  if clock.is_playing {
     return "Inner lanes outrun outer ones, and all of them realign once in a cycle."
   }
 
-  if session.rings.is_taken(session.moment) {
+  if session.rings.is_taken(clock.moment) {
     return "This message gathers here. Add to it, or press Play to let it go."
   }
 
@@ -44,7 +45,7 @@ fn hint() -> Str {
     return "The rings are full. Erase a message to write another."
   }
 
-  if session.moment == session.survey.suggested {
+  if clock.moment == session.survey.suggested {
     return "Your dust is at its most scattered. Write the next message here."
   }
 
@@ -52,8 +53,8 @@ fn hint() -> Str {
 }
 
 view PlayButton() {
-  <button class="primary play" on.click={session.play_or_pause()}>
-    if session.is_playing {
+  <button class="primary play" on.click={clock.play_or_pause()}>
+    if clock.is_playing {
       <Icon name={icons.pause}/><span>"Pause"</span>
     } else {
       <Icon name={icons.play}/><span>"Play"</span>

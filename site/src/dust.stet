@@ -29,13 +29,13 @@ const ice: List<Grain> = List.filled_by(900, index => Grain {
 // `share` is how many of the grains to paint, from none at 0 to all at 1.
 data Look { color: Text, brightness: F64, share: F64 = 1.0 }
 
-pub fn paint_ice(pen: CanvasRenderingContext2D, frame: Frame) {
-  paint_grains(pen, frame, ice, 0, Look { color: "#d9d2e8", brightness: 0.17 })
+pub fn paint_ice(brush: CanvasRenderingContext2D, frame: Frame) {
+  paint_grains(brush, frame, ice, 0, Look { color: "#d9d2e8", brightness: 0.17 })
 }
 
 // Ink shines as it gathers and dims as it scatters, so the other messages don't drown a clear one.
 // A large message also thins out as it scatters, where nobody could miss a grain, to save time.
-pub fn paint_ink(pen: CanvasRenderingContext2D, frame: Frame, message: Message) {
+pub fn paint_ink(brush: CanvasRenderingContext2D, frame: Frame, message: Message) {
   moments_away = F64(shortest_way(frame.tick, message.moment)) / F64(ticks_per_moment)
   nearness = 1.0 / (1.0 + moments_away * moments_away / 40.0)
   look = Look {
@@ -44,11 +44,11 @@ pub fn paint_ink(pen: CanvasRenderingContext2D, frame: Frame, message: Message) 
     share: max(nearness, scattered_grains / F64(message.grains.size + 1)),
   }
 
-  paint_grains(pen, frame, message.grains, message.moment, look)
+  paint_grains(brush, frame, message.grains, message.moment, look)
 }
 
 fn paint_grains(
-  pen: CanvasRenderingContext2D,
+  brush: CanvasRenderingContext2D,
   frame: Frame,
   grains: [Grain],
   written: Moment,
@@ -57,8 +57,8 @@ fn paint_grains(
   camera = frame.camera
   grain_size = 0.45 + camera.scale
   sweep = frame.speed.abs() * exposure_seconds * radians_per_step
-  pen.line_width = grain_size
-  pen.stroke_style = look.color
+  brush.line_width = grain_size
+  brush.stroke_style = look.color
   for index, grain in grains {
     // This steps through the numbers from 0 to 1 in an order that spreads them along a line.
     if F64(index * 37 % 100) / 100.0 > look.share { continue }
@@ -72,14 +72,14 @@ fn paint_grains(
     still = grain_size / (radius * camera.scale)
     streak = still + min(sweep * F64(turns(grain.lane)), longest_streak)
     glint = 0.55 + 0.45 * F64(index % 5) / 4.0
-    pen.global_alpha = look.brightness * glint * (still / streak).sqrt()
+    brush.global_alpha = look.brightness * glint * (still / streak).sqrt()
 
     (dx, dy) = (y * streak / 2.0, -x * streak / 2.0)
     (from_x, from_y) = camera.to_screen(x - dx, y - dy)
     (to_x, to_y) = camera.to_screen(x + dx, y + dy)
-    pen.begin_path()
-    pen.move_to(from_x, from_y)
-    pen.line_to(to_x, to_y)
-    pen.stroke()
+    brush.begin_path()
+    brush.move_to(from_x, from_y)
+    brush.line_to(to_x, to_y)
+    brush.stroke()
   }
 }

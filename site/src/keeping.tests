@@ -67,3 +67,8 @@ test "with the storage full, drawing still works" {
   draw_bar(tab, 100)
   expect shows_bar(tab, -100) and shows_bar(tab, 100)
 }
+
+test "a link with nothing left in it still opens the page" {
+  tab = open_page(address: "/#rings=")
+  expect tab.is_visible("Show “HELLO, EARTH”") and not tab.is_visible("Go to my own")
+}

@@ -1,5 +1,6 @@
 // The messages in the order that they play, each with a small picture of itself.
 import icons { Icon }
+import ./clock
 import ./ink { Line }
 import ./rings { Message }
 import ./session
@@ -21,12 +22,12 @@ view Card(message: Message) {
     "“{message.caption}”"
   }
 
-  <li style.color={message.tint.color} class.current={session.moment == message.moment}>
+  <li style.color={message.tint.color} class.current={clock.moment == message.moment}>
     <button
       class="plain show"
       aria-label="Show {@words}"
       data-tip="Gathers at moment {message.moment + 1}"
-      on.click={session.go_to(message.moment)}
+      on.click={clock.go_to(message.moment)}
     >
       <svg viewBox={bounds(message.lines)} aria-hidden="true">
         <path d={outline(message.lines)} transform="scale(1 {squash})"/>

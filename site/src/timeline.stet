@@ -1,4 +1,5 @@
 // The whole cycle from left to right, with a bar for each moment. People count moments from 1.
+import ./clock
 import ./orbit { Moment, moment_count, ticks_per_moment }
 import ./session
 
@@ -47,8 +48,8 @@ pub view Timeline() {
       aria-label="Moment in the cycle"
       min="1"
       max={moment_count}
-      value={session.moment + 1}
-      on.input={if Moment.of(value - 1) is some(moment) { session.go_to(moment) }}
+      value={clock.moment + 1}
+      on.input={if Moment.of(value - 1) is some(moment) { clock.go_to(moment) }}
     />
   </div>
 }
@@ -56,13 +57,13 @@ pub view Timeline() {
 view Playhead() {
   <span
     class="playhead"
-    style.left="{along(F64(session.player.tick) / F64(ticks_per_moment))}%"
+    style.left="{along(F64(clock.player.tick) / F64(ticks_per_moment))}%"
   ></span>
 }
 
 pub view Legend() {
   <p class="legend">
-    <span class="now">"Moment {session.moment + 1} of {moment_count}"</span>
+    <span class="now">"Moment {clock.moment + 1} of {moment_count}"</span>
     if not session.rings.messages.is_empty() {
       <span class="wide-only">"Taller bars are more scattered"</span>
     }
