@@ -1,6 +1,6 @@
 // Where the rings are in their cycle. Whatever moves the clock first ends the line that's being
 // drawn, so that the line is kept at the moment when it was begun.
-import ./orbit { Moment }
+import ./orbit { Moment, tick_of }
 import ./pen
 import ./player { Player }
 import ./session
@@ -11,6 +11,7 @@ pub var player = Player.held_at(0)
 
 pub live moment = @player.moment()
 pub live is_playing = @player.is_playing()
+pub live is_at_moment = @player.tick == tick_of(@moment)
 
 task keep_time {
   var last_frame = await Window.next_frame()

@@ -33,6 +33,10 @@ fn hint() -> Str {
     return "The rings are yours. Draw across them, or type a few words."
   }
 
+  if clock.is_playing and not session.sealed.is_empty() {
+    return "Somebody has written to you in the rings. Watch the dust gather."
+  }
+
   if clock.is_playing {
     return "Inner lanes outrun outer ones, and all of them realign once in a cycle."
   }

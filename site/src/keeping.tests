@@ -72,3 +72,11 @@ test "a link with nothing left in it still opens the page" {
   tab = open_page(address: "/#rings=")
   expect tab.is_visible("Show “HELLO, EARTH”") and not tab.is_visible("Go to my own")
 }
+
+test "the shelf doesn't give away a link's message before it has gathered" {
+  tab = open_page(address: shared_bar(0))
+  expect tab.is_visible("Somebody has written to you in the rings. Watch the dust gather.")
+  expect tab.texts(css(".show")) == ["?"] and tab.is_visible("Show the hidden gold message")
+  expect is_seen_within(5, () => tab.is_visible("Show the gold drawing"))
+  expect shows_bar(tab, 0) and tab.count(css(".show path")) == 1
+}

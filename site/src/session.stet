@@ -17,6 +17,9 @@ pub var rings = Rings()
 // The samples make way as soon as the visitor writes something.
 pub var shows_samples = false
 
+// The messages in a link that haven't gathered yet. The shelf doesn't give them away.
+pub var sealed: List<Moment> = []
+
 // The text that the rings were last read from or kept as.
 var packed: Text? = none
 
@@ -51,7 +54,16 @@ fn open(found: Rings) {
   @history.clear()
   @shows_samples = found.messages.is_empty()
   @rings = if @shows_samples { samples() } else { found }
+  @sealed = if keeping.is_guest { found.moments() } else { [] }
   clock.begin_with(@stops[0])
+}
+
+task unseal {
+  run while clock.is_at_moment and @sealed.has(clock.moment)
+  restart on clock.moment
+
+  moment = clock.moment
+  @sealed.retain(other => other != moment)
 }
 
 pub fn dismiss_samples() {

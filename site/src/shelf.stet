@@ -16,7 +16,10 @@ pub view Shelf() {
 }
 
 view Card(message: Message) {
-  live words = if message.caption.is_empty() {
+  live is_sealed = session.sealed.has(message.moment)
+  live words = if @is_sealed {
+    "the hidden {message.tint.label} message"
+  } else if message.caption.is_empty() {
     "the {message.tint.label} drawing"
   } else {
     "“{message.caption}”"
@@ -29,9 +32,7 @@ view Card(message: Message) {
       data-tip="Gathers at moment {message.moment + 1}"
       on.click={clock.go_to(message.moment)}
     >
-      <svg viewBox={bounds(message.lines)} aria-hidden="true">
-        <path d={outline(message.lines)} transform="scale(1 {squash})"/>
-      </svg>
+      if @is_sealed { "?" } else { <Sketch lines={message.lines}/> }
     </button>
     if not session.shows_samples {
       <button
@@ -44,6 +45,12 @@ view Card(message: Message) {
       </button>
     }
   </li>
+}
+
+view Sketch(lines: [Line]) {
+  <svg viewBox={bounds(lines)} aria-hidden="true">
+    <path d={outline(lines)} transform="scale(1 {squash})"/>
+  </svg>
 }
 
 // Each line begins with a step of no length, so that a line of one point shows as a dot.
