@@ -33,6 +33,9 @@ pub fn turns(lane: Lane) -> Int {
   rounded_turns[lane]
 }
 
+// Each speed is the whole number that's nearest to the true one.
+claim every lane in 0..lane_count { (F64(turns(lane)) - exact_turns(lane)).abs() <= 0.5 }
+
 // No outer lane turns faster than an inner one.
 claim every outer in 0..lane_count {
   every inner in 0..outer { turns(outer) <= turns(inner) }

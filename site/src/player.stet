@@ -42,6 +42,11 @@ pub fn Player.advance(edit self, ms: Size, stops: [Moment]) {
   claim if (old @mode) is :running { @tick != old @tick }
   claim if (old @mode) is :resting(_) { @tick == old @tick }
 
+  // A rest runs down with the time, and then the clock goes on.
+  claim if (old @mode) is :resting(ms_left) {
+    if ms >= ms_left { @mode == :running } else { @mode == :resting(ms_left - ms) }
+  }
+
   // A clock that has stopped at its moment stays there.
   claim if old self == Player.held_at(old @moment()) { self == old self }
 

@@ -19,8 +19,20 @@ fn patch_at(grain: Grain, written: Moment, moment: Moment) -> Int {
 }
 
 fn patches_touched(message: Message, moment: Moment) -> Int {
+  claim result == range_list(0, patch_count)
+    .count(patch => message.grains.any(grain => patch_at(grain, message.moment, moment) == patch))
+
   var is_touched = List.filled(patch_count, false)
-  for grain in message.grains { is_touched[patch_at(grain, message.moment, moment)] = true }
+  for done, grain in message.grains {
+    invariant is_touched.size == patch_count
+    invariant every patch in 0..patch_count {
+      is_touched[patch]
+        == message.grains[..done].any(it => patch_at(it, message.moment, moment) == patch)
+    }
+
+    is_touched[patch_at(grain, message.moment, moment)] = true
+  }
+
   is_touched.count(it => it)
 }
 
