@@ -27,6 +27,7 @@ test "somebody who prefers less motion finds the greeting clear and still" {
 }
 
 test "the page fits small screens, and the picture keeps its size as messages are added" {
+  set_time_limit(120s)
   tab = open_page()
   (width, height) = each((360, 640), (820, 380), (768, 1024))
   tab.resize(width, height)

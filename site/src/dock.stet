@@ -78,11 +78,17 @@ view WordsForm() {
   var typed = ""
   var problem: Unwritable? = none
 
+  // The complaint covers some of the controls, so it doesn't stay.
+  action complain(reason: Unwritable) {
+    restart if running
+
+    @problem = reason
+    await sleep(6s)
+    @problem = none
+  }
+
   fn submit() {
-    was_written = session.write_words(@typed) catch refusal {
-      @problem = refusal
-      return
-    }
+    was_written = session.write_words(@typed) catch reason { return complain(reason) }
 
     if was_written { @typed = "" }
   }

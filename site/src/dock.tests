@@ -23,7 +23,8 @@ test "words that can't be written stay in the field, with the reason" {
     expect tab.texts(css(".words p")) == [reason] and tab.value("Words to write") == words
   }
 
-  expect tab.is_visible("Pause")
+  wait(6s)
+  expect tab.count(css(".words p")) == 0 and tab.is_visible("Pause")
 }
 
 test "a new message scrambles the first" {

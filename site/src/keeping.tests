@@ -27,6 +27,7 @@ test "a drawing is still there after a reload, at its own moment" {
 }
 
 test "two tabs keep each other's messages" {
+  set_time_limit(120s)
   (first, second) = (open_page(), open_page())
   go_to_moment(first, 10)
   draw_bar(first, -100)

@@ -13,4 +13,5 @@
 /* A low window has its empty sky beside the rings, and not above them. */
 @media (max-height: 31rem) {
   .tools { flex-wrap: wrap; justify-content: end; width: 6.5rem }
+  .guest { width: 6.5rem }
 }
