@@ -39,7 +39,8 @@ These are proved:
 
 These are only tested:
 
-- That lines and typed words become the right grains, and that a grain is put in the right patch.
+- That the true speeds are Kepler's, that lines and typed words become the right grains, and that a
+  grain is put in the right patch.
 - That saved rings and links give back the same grains, and that a link which is cut short or is over
   the limits is refused.
 - All that the page shows and does, including giving the clock the messages' moments. The tests read

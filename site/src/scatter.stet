@@ -24,7 +24,6 @@ fn patches_touched(message: Message, moment: Moment) -> Int {
 
   var is_touched = List.filled(patch_count, false)
   for done, grain in message.grains {
-    invariant is_touched.size == patch_count
     invariant every patch in 0..patch_count {
       is_touched[patch]
         == message.grains[..done].any(it => patch_at(it, message.moment, moment) == patch)
