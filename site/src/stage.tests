@@ -1,5 +1,7 @@
 import test_tabs { BrowserTab, TestColor, css, wait }
-import ./visitor { camera_of, draw_bar, has_ink, is_seen_within, open_page, point_to, shows_bar }
+import ./visitor {
+  camera_of, draw_bar, go_to_moment, has_ink, is_seen_within, open_page, point_to, shows_bar,
+}
 
 with test_tabs
 
@@ -97,4 +99,41 @@ test "a line ends when its message runs out of dust" {
   point_to(tab, -200, 330)
   tab.pointer_up()
   expect has_ink(tab, 0.0, 250.0) and not has_ink(tab, -200.0, 320.0)
+}
+
+test "the first message is gold, and the second is blue" {
+  tab = open_page()
+  draw_bar(tab, 60)
+  gold = pixels_along_bar(tab, 60)
+  go_to_moment(tab, 50)
+  draw_bar(tab, 60)
+  blue = pixels_along_bar(tab, 60)
+  expect gold.sum(color => color.r - color.b) > 300 and blue.sum(color => color.b - color.r) > 300
+}
+
+test "ink that passes behind the globe is hidden by it" {
+  tab = open_page()
+  point_to(tab, -250, -190)
+  tab.pointer_down()
+  point_to(tab, 250, -190)
+  tab.pointer_up()
+  expect has_ink(tab, -200.0, -190.0) and has_ink(tab, 200.0, -190.0)
+  expect not has_ink(tab, -50.0, -190.0) and not has_ink(tab, 50.0, -190.0)
+}
+
+// The lane at radius 252 makes 44 turns in a cycle, and the one at 331 makes 17. So in one moment,
+// they go 124.7 and 48.2 degrees counterclockwise from the near side.
+test "after one moment, an inner dash has gone further round than an outer one" {
+  tab = open_page()
+  go_to_moment(tab, 30)
+  for radius in [252, 331] {
+    point_to(tab, -15, radius)
+    tab.pointer_down()
+    for x in [15, -15] { point_to(tab, x, radius) }
+    tab.pointer_up()
+  }
+
+  go_to_moment(tab, 31)
+  expect has_ink(tab, 207.5, -143.8) and has_ink(tab, 247.1, 221.0)
+  expect not has_ink(tab, 0.0, 252.0) and not has_ink(tab, 0.0, 331.0)
 }
