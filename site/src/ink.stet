@@ -51,8 +51,12 @@ fn Line.dust_to(self, index: Int) -> Int {
   (length * grains_per_lane).round().to_int_clamped(1, 10_000)
 }
 
+spec fn Line.dust_before(self, end: Int) -> Int { range_list(0, end).sum(index => @dust_to(index)) }
+
 // How many grains the line uses up, including any that miss the rings.
 pub fn Line.dust(self) -> Int {
+  claim result == @dust_before(@points.size)
+
   var total = 0
   for index in 0..@points.size { total += @dust_to(index) }
   total
@@ -60,12 +64,18 @@ pub fn Line.dust(self) -> Int {
 
 // A line keeps the grains that it has as it gets longer, so they don't shimmer under the pen.
 pub fn Line.grains(self) -> List<Grain> {
+  claim result.size <= @dust()
+
   first = @points.first() else return []
   var grains = List<Grain>(), seed = first.x * 31 + first.y * 17
   for index, to in @points {
+    invariant grains.size <= @dust_before(index)
+
     from = @points[max(index - 1, 0)]
     count = @dust_to(index)
     for step in 1..=count {
+      invariant grains.size < @dust_before(index) + step
+
       along = F64(step) / F64(count)
       (dx, dy) = spray(seed)
       seed += 1

@@ -1,6 +1,6 @@
 // What has been written in the rings: a few messages, each with its own moment and its own color.
 import ./ink { Line }
-import ./orbit { Grain, Moment }
+import ./orbit { Grain, Moment, moment_count }
 
 pub table Tint | label: Str | color: Literal {
   gold         | "gold"     | "#ffd489"
@@ -28,26 +28,52 @@ pub data Message {
 pub type Refusal = too_many_messages | out_of_dust | off_the_rings
 
 pub type Rings { pub readonly messages: List<Message> }
-  claim @messages.size <= most_messages
+  claim @messages.size <= 6
 
   // The messages are in order of time, and no two share a moment.
   claim every later in 0..@messages.size {
     every earlier in 0..later { @messages[earlier].moment < @messages[later].moment }
   }
 
+  // No message is empty, or has more than 10,000 grains.
+  claim every message in @messages { 1 <= message.grains.size <= message.dust_used <= 10_000 }
+
+  // Only a message's lines are saved, so its grains and its dust have to follow from them.
+  claim every message in @messages {
+    message.grains == grains_of(message.lines) and message.dust_used == dust_of(message.lines)
+  }
+
+spec fn grains_of(lines: [Line]) -> [Grain] { lines.flat_map(line => line.grains()) }
+spec fn dust_of(lines: [Line]) -> Int { lines.sum(line => line.dust()) }
+
+proof fn dust_covers_grains(lines: [Line]) {
+  claim grains_of(lines).size <= dust_of(lines)
+
+  if lines.size > 0 { dust_covers_grains(lines[..lines.size - 1]) }
+}
+
 pub fn Rings.new() -> Rings { Rings { messages: [] } }
 
 pub fn Rings.message_at(self, moment: Moment) -> read Message? {
+  claim if result is some(found) { found.moment == moment and @messages.has(found) }
+  claim every message in @messages { message.moment != moment or result == message }
+
   @messages.first_where(message => message.moment == moment)
 }
 
 pub fn Rings.is_taken(self, moment: Moment) -> Bool {
+  claim result == (@message_at(moment) is not none)
+
   @messages.any(message => message.moment == moment)
 }
 
 pub fn Rings.is_full(self) -> Bool { @messages.size == most_messages }
 
-pub fn Rings.moments(self) -> List<Moment> { @messages.map(message => message.moment) }
+pub fn Rings.moments(self) -> List<Moment> {
+  claim every moment in 0..moment_count { result.has(moment) == @is_taken(moment) }
+
+  @messages.map(message => message.moment)
+}
 
 // The earliest moment at which two sets of rings have different messages.
 pub fn Rings.first_difference(self, other: Rings) -> Moment? {
@@ -81,14 +107,42 @@ pub fn Rings.write(
   caption: Str = "",
   tint: Tint? = none,
 ) {
-  claim if fails { identical(self, old self) } else { @is_taken(moment) }
+  spec earlier = old @message_at(moment)
+  spec has_room = earlier is not none or (old @messages).size < 6
+  spec has_dust = (earlier?.dust_used else 0) + dust_of(lines) <= 10_000
+  spec lands = grains_of(lines).size > 0
 
-  // Writing one message never disturbs another.
+  // Lines are accepted just when they're within the limits, and a refusal gives a true reason.
+  claim succeeds == (has_room and has_dust and lands)
+  claim if fails Refusal.too_many_messages { not has_room }
+  claim if fails Refusal.out_of_dust { not has_dust }
+  claim if fails Refusal.off_the_rings { not lands }
+  claim if fails { identical(self, old self) }
+
+  // The message keeps all that it had, and gains all that's new.
+  claim if succeeds {
+    @message_at(moment) is some(written)
+      and if earlier is some(kept) {
+        written.lines == kept.lines + lines
+          and written.grains == kept.grains + grains_of(lines)
+          and written.tint == kept.tint
+          and written.caption == kept.caption
+      } else {
+        written.lines == lines
+          and written.grains == grains_of(lines)
+          and written.tint == (tint else old @tint_at(moment))
+          and written.caption == caption
+      }
+  }
+
+  // Writing one message never disturbs another, or makes one appear.
   claim every other in old @messages { other.moment == moment or @messages.has(other) }
+  claim every other in @messages { other.moment == moment or (old @messages).has(other) }
 
   dust = lines.sum(line => line.dust())
   if @refusal_of(moment, dust) is some(refusal) { fail refusal }
   grains = lines.flat_map(line => line.grains())
+  proof dust_covers_grains(lines)
   if grains.is_empty() { fail Refusal.off_the_rings }
 
   place = @messages.find_where(message => message.moment >= moment) else @messages.size

@@ -37,6 +37,16 @@ test "a message has only so much dust" {
   rings.write(1, [spoke()])
 }
 
+// A dot takes 16 grains, and a step of one lane takes 2 more.
+test "a message takes its 10,000th grain, and no more" {
+  dot = line_through([(0, 300)])
+  var rings = Rings()
+  rings.write(0, List.filled(624, dot))
+  expect rings.write(0, [line_through([(0, 300), (0, 301)])]) fails Refusal.out_of_dust
+  rings.write(0, [dot])
+  expect rings.messages[0].grains.size == 10_000 and rings.dust_left(0) == 0
+}
+
 test "a line that misses the rings starts no message" {
   var rings = Rings()
   expect rings.write(0, [line_through([(0, 0), (50, 50)])]) fails Refusal.off_the_rings
