@@ -1,4 +1,5 @@
 import test_tabs { BrowserTab, css, wait }
+import ./packing { forged_spokes }
 import ./visitor { draw_bar, go_to_moment, is_seen_within, open_page, shows_bar, shows_greeting }
 
 with test_tabs
@@ -59,6 +60,14 @@ test "a link that was cut short says so" {
   tab = open_page(address: address[..address.size - 4])
   expect tab.is_visible("That link is damaged. Part of it may have been cut off.")
   expect is_seen_within(5, () => shows_greeting(tab)) and not tab.is_visible("Go to my own")
+}
+
+test "a forged link is refused, and leaves the visitor's own rings alone" {
+  tab = open_page()
+  draw_bar(tab, 100)
+  tab.visit("/#rings={forged_spokes(each([(3, :ice), (60, :ice)], [(3, :ice), (3, :rose)]))}")
+  expect tab.is_visible("That link is damaged. Part of it may have been cut off.")
+  expect gathers_bar(tab, 100) and tab.count(css(".pin")) == 1
 }
 
 test "with the storage full, drawing still works" {

@@ -33,7 +33,8 @@ fn put_message(edit bytes: List<u8>, message: Message) {
 }
 
 // It's none if the text was cut short, or holds more than the rings allow. A link can come from
-// anybody, so each message is written by the same rules as a visitor's.
+// anybody, so each message is written by the same rules as a visitor's, and has to have a tint of
+// its own and a later moment than the one before.
 pub fn unpack(text: Str) -> Rings? {
   var reader = Reader { bytes: try codec.from_base64_exact(text, codec.base64_url_safe) }
   if reader.number(1) != Int(version) { return none }
@@ -41,6 +42,7 @@ pub fn unpack(text: Str) -> Rings? {
   for _ in 0..try reader.number(1) {
     moment = try Moment.of(try reader.number(1))
     tint = try Tint.all.get(try reader.number(1))
+    if rings.has_tint(tint) or rings.messages.any(other => other.moment >= moment) { return none }
     caption = try reader.caption()
     var lines = List<Line>()
     for _ in 0..try reader.number(2) { lines.push(try reader.line()) }

@@ -35,6 +35,9 @@ pub type Rings { pub readonly messages: List<Message> }
     every earlier in 0..later { @messages[earlier].moment < @messages[later].moment }
   }
 
+  // No two share a tint, which is how a visitor tells them apart.
+  claim @messages.all_distinct(message => message.tint)
+
   // No message is empty, or has more than 10,000 grains.
   claim every message in @messages { 1 <= message.grains.size <= message.dust_used <= 10_000 }
 
@@ -86,10 +89,18 @@ pub fn Rings.dust_left(self, moment: Moment) -> Int {
   dust_per_message - (@message_at(moment)?.dust_used else 0)
 }
 
+pub fn Rings.has_tint(self, tint: Tint) -> Bool { @messages.any(message => message.tint == tint) }
+
 // The tint that the pen has at a moment: that of the message there, or else one that's unused.
 pub fn Rings.tint_at(self, moment: Moment) -> Tint {
+  claim if @message_at(moment) is some(message) {
+    result == message.tint
+  } else {
+    @is_full() or not @has_tint(result)
+  }
+
   if @message_at(moment) is some(message) { return message.tint }
-  Tint.all.first_where(tint => @messages.all(message => message.tint != tint)) else :gold
+  Tint.all.first_where(tint => not @has_tint(tint)) else :gold
 }
 
 // Why this much more ink can't be written at a moment, if it can't.
@@ -107,6 +118,8 @@ pub fn Rings.write(
   caption: Str = "",
   tint: Tint? = none,
 ) {
+  proved require if tint is some(chosen) { not @has_tint(chosen) }
+
   spec earlier = old @message_at(moment)
   spec has_room = earlier is not none or (old @messages).size < 6
   spec has_dust = (earlier?.dust_used else 0) + dust_of(lines) <= 10_000
