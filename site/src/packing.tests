@@ -1,4 +1,6 @@
+import sha256
 import ./ink { line_through }
+import ./orbit { Grain }
 import ./rings { rings_with_spokes, spoke }
 import ./samples { samples }
 
@@ -12,6 +14,33 @@ test "the format is fixed" {
   rings.write(9, [spoke()], caption: "♥", tint: :rose)
   expect codec.hex(bytes_of(rings))
     == "0101" + "0902" + "03e299a5" + "0001" + "0002" + "7ff8c7" + "7ff98f"
+}
+
+// This has every tint, a dot, a repeated point, lines all round the planet and over both edges of
+// the rings, and the farthest coordinates.
+pub const old_link =
+  "AQYABQAAAQABf_krEQMAAAIAA203h3LW-4J2tQABj5c3KAAGSEkg4pmlAAMAAnw45Xw5XQACfDkhf_kh"
+    + "AAJ_-OV_-V0pBAAAAQACAAAA_-_-WgEAAAEABZK315Ln_5Ln_5K4KJL4Kn4CAAACAAKGOGOUmUkAAmeYCXS4Ow"
+
+fn digest(grains: [Grain]) -> Text {
+  listed = grains.map(grain => "{grain.lane},{grain.angle};").join("")
+  codec.hex(sha256.sha256(listed)[..8])
+}
+
+// A link holds only lines, so the way that lines become grains is part of the format. If this
+// fails, links that people have sent will look different. Keep the old way for version 1, and don't
+// change these figures.
+test "a link that was sent earlier gives the very same grains" {
+  rings = unpack(old_link) else panic("the link was refused")
+  expect rings.messages.map(it => (it.moment, it.tint, it.grains.size, digest(it.grains))) == [
+    (0, :ember, 16, "32b1148bfd377269"),
+    (17, :mint, 713, "a72d7294fe7dfe94"),
+    (40, :gold, 528, "f00cc62145f9ad7e"),
+    (41, :lilac, 769, "35027585b3d50e49"),
+    (90, :ice, 154, "821544aecc94bc60"),
+    (126, :rose, 742, "2ea236f1187aa307"),
+  ]
+  expect rings.messages[2].caption == "HI ♥" and pack(rings) == old_link
 }
 
 expect unpack(pack(Rings())) == Rings()
