@@ -36,6 +36,17 @@ pub fn turns(lane: Lane) -> Int {
 // Each speed is the whole number that's nearest to the true one.
 claim every lane in 0..lane_count { (F64(turns(lane)) - exact_turns(lane)).abs() <= 0.5 }
 
+// The same, from Kepler's law alone and with nothing rounded: the square of a lane's orbits times
+// the cube of its radius is the same for all. Orbits are counted in halves here, to bracket the
+// true one.
+claim every lane in 0..lane_count {
+  kepler(2 * (turns(lane) + 36) - 1, 170 + lane)
+    <= kepler(2 * 144, 170)
+    <= kepler(2 * (turns(lane) + 36) + 1, 170 + lane)
+}
+
+spec fn kepler(orbits: Int, radius: Int) -> Int { orbits * orbits * radius * radius * radius }
+
 // No outer lane turns faster than an inner one.
 claim every outer in 0..lane_count {
   every inner in 0..outer { turns(outer) <= turns(inner) }

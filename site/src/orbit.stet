@@ -49,18 +49,29 @@ pub proof fn moves_steadily(grain: Grain, written: Moment, now: Tick, next: Tick
 // other, by at least a 127th of a turn either way round.
 pub proof fn is_scrambled_elsewhere(a: Grain, b: Grain, written: Moment, other: Moment) {
   require other != written and turns(a.lane) != turns(b.lane)
-
-  spec apart = angle_at(a, written, tick_of(other)) - angle_at(b, written, tick_of(other))
-  spec slip = (apart - (a.angle - b.angle)).floor_mod(full_turn)
-  claim full_turn / moment_count <= slip <= full_turn - full_turn / moment_count
+  claim full_turn <= 127 * slip(a, b, written, other) <= 126 * full_turn
 
   spec steps = ticks_between(tick_of(written), tick_of(other)) / ticks_per_moment
   spec lead = turns(a.lane) - turns(b.lane)
   prove ticks_between(tick_of(written), tick_of(other)) == steps * ticks_per_moment
 
   // The slip is a whole number of 127ths of a turn, so it's enough that this number isn't zero.
-  prove slip == (lead * steps).floor_mod(moment_count) * ticks_per_moment
+  prove slip(a, b, written, other) == (lead * steps).floor_mod(moment_count) * ticks_per_moment
   moment_count_is_prime(lead.abs(), steps)
+}
+
+// So no part of a message that's more than 8 lanes deep ever goes round in one piece.
+pub proof fn comes_apart_elsewhere(inner: Grain, outer: Grain, written: Moment, other: Moment) {
+  require other != written and outer.lane >= inner.lane + 8
+  claim full_turn <= 127 * slip(inner, outer, written, other) <= 126 * full_turn
+
+  is_scrambled_elsewhere(inner, outer, written, other)
+}
+
+// How far one grain has moved against another since they were written, as an angle.
+spec fn slip(a: Grain, b: Grain, written: Moment, other: Moment) -> Int {
+  apart = angle_at(a, written, tick_of(other)) - angle_at(b, written, tick_of(other))
+  (apart - (a.angle - b.angle)).floor_mod(full_turn)
 }
 
 spec fn is_whole_turns(lead: Int, steps: Int) -> Bool { lead * steps % moment_count == 0 }
