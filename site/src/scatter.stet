@@ -12,15 +12,22 @@ const sector_count = 64
 const patch_count = lane_count / lanes_per_band * sector_count
 
 fn patch_at(grain: Grain, written: Moment, moment: Moment) -> Int {
-  claim 0 <= result < patch_count
+  // There are 15 bands of 16 lanes, and each is cut into 64 equal sectors.
+  spec angle = angle_at(grain, written, tick_of(moment))
+  claim 0 <= result < 960 and result / 64 == grain.lane / 16
+  claim result % 64 * full_turn <= 64 * angle < (result % 64 + 1) * full_turn
 
   sector = angle_at(grain, written, tick_of(moment)) / (full_turn / sector_count)
   grain.lane / lanes_per_band * sector_count + sector
 }
 
-fn patches_touched(message: Message, moment: Moment) -> Int {
-  claim result == range_list(0, patch_count)
+spec fn patches_with_grains(message: Message, moment: Moment) -> Int {
+  range_list(0, 960)
     .count(patch => message.grains.any(grain => patch_at(grain, message.moment, moment) == patch))
+}
+
+fn patches_touched(message: Message, moment: Moment) -> Int {
+  claim result == patches_with_grains(message, moment)
 
   var is_touched = List.filled(patch_count, false)
   for done, grain in message.grains {
@@ -36,6 +43,8 @@ fn patches_touched(message: Message, moment: Moment) -> Int {
 }
 
 pub fn scatter_at(rings: Rings, moment: Moment) -> Int {
+  claim result == rings.messages.sum(message => patches_with_grains(message, moment))
+
   rings.messages.sum(message => patches_touched(message, moment))
 }
 
@@ -43,6 +52,7 @@ pub fn scatter_at(rings: Rings, moment: Moment) -> Int {
 pub data Survey { scatter: List<Int>, suggested: Moment }
 
 pub fn survey(rings: Rings) -> Survey {
+  claim never panics
   claim result.scatter.size == moment_count
   claim every moment in 0..moment_count { result.scatter[moment] == scatter_at(rings, moment) }
 
@@ -73,5 +83,18 @@ fn best_free_moment(rings: Rings, scatter: [Int]) -> Moment {
     best = moment
   }
 
+  proof a_moment_is_free(rings)
   best else panic("there are more moments than messages")
+}
+
+proof fn a_moment_is_free(rings: Rings) {
+  claim any moment in 0..moment_count { not rings.is_taken(moment) }
+
+  if every moment in 0..moment_count { rings.is_taken(moment) } {
+    pigeonhole(
+      range_list(0, moment_count),
+      moment => moment,
+      rings.messages.map(it => Int(it.moment)),
+    )
+  }
 }
