@@ -23,6 +23,12 @@ pub fn Player.is_playing(self) -> Bool { @mode is not :held(_) }
 
 // The moment that it's held at, or else the nearest one.
 pub fn Player.moment(self) -> Moment {
+  claim if @mode is :held(moment) {
+    result == moment
+  } else {
+    2 * shortest_way(@tick, result).abs() <= ticks_per_moment
+  }
+
   if @mode is :held(moment) { return moment }
   (@tick + ticks_per_moment / 2) / ticks_per_moment % moment_count
 }
@@ -38,6 +44,13 @@ pub fn Player.advance(edit self, ms: Size, stops: [Moment]) {
     }
   }
 
+  // It rests nowhere else, and goes on playing until it's paused.
+  claim if (old @mode) is :running {
+    @mode == :running or stops.any(stop => @tick == tick_of(stop))
+  }
+
+  claim @is_playing() == old @is_playing()
+
   // It never stalls between messages, and never moves during a rest.
   claim if (old @mode) is :running { @tick != old @tick }
   claim if (old @mode) is :resting(_) { @tick == old @tick }
@@ -45,6 +58,14 @@ pub fn Player.advance(edit self, ms: Size, stops: [Moment]) {
   // A rest runs down with the time, and then the clock goes on.
   claim if (old @mode) is :resting(ms_left) {
     if ms >= ms_left { @mode == :running } else { @mode == :resting(ms_left - ms) }
+  }
+
+  // A held clock gets nearer to its moment at every frame, and never overshoots.
+  claim if (old @mode) is :held(moment) {
+    @mode == :held(moment)
+      and (@tick == tick_of(moment)
+        or shortest_way(@tick, moment).abs() < shortest_way(old @tick, moment).abs()
+          and (shortest_way(@tick, moment) > 0) == (shortest_way(old @tick, moment) > 0))
   }
 
   // A clock that has stopped at its moment stays there.
@@ -89,12 +110,16 @@ fn pace(distance: Int) -> F64 {
 
 // The ticks from here to a moment, forward or backward, whichever is less.
 pub fn shortest_way(tick: Tick, moment: Moment) -> Int {
+  claim (tick + result).floor_mod(cycle) == tick_of(moment) and 2 * result.abs() <= cycle
+
   ahead = ticks_between(tick, tick_of(moment))
   if ahead <= cycle / 2 { ahead } else { ahead - cycle }
 }
 
 // From a moment's own tick, its next coming is a whole cycle away.
 fn ticks_until(tick: Tick, moment: Moment) -> Int {
+  claim (tick + result) % cycle == tick_of(moment) and 1 <= result <= cycle
+
   if tick == tick_of(moment) { cycle } else { ticks_between(tick, tick_of(moment)) }
 }
 
