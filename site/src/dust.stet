@@ -2,9 +2,9 @@
 import browser
 import math { tau }
 import ./camera { Camera }
-import ./lanes { inner_radius, lane_count, turns }
+import ./lanes { Lane, inner_radius, lane_count, turns }
 import ./noise { noise }
-import ./orbit { Grain, Moment, Tick, angle_at, full_turn, ticks_per_moment }
+import ./orbit { Angle, Grain, Moment, Tick, angle_at, full_turn, tick_of, ticks_per_moment }
 import ./player { shortest_way }
 import ./rings { Message }
 
@@ -36,6 +36,13 @@ pub fn paint_ice(brush: CanvasRenderingContext2D, frame: Frame) {
 // Ink shines as it gathers and dims as it scatters, so the other messages don't drown a clear one.
 // A large message also thins out as it scatters, where nobody could miss a grain, to save time.
 pub fn paint_ink(brush: CanvasRenderingContext2D, frame: Frame, message: Message) {
+  // At its own moment a message is whole, however large it is. There's a stroke for every grain,
+  // apart from those that were written behind the globe.
+  claim if frame.tick == tick_of(message.moment) {
+    paint_streak.calls.size
+      == message.grains.count(grain => is_in_view(frame.camera, grain.lane, grain.angle))
+  }
+
   moments_away = F64(shortest_way(frame.tick, message.moment)) / F64(ticks_per_moment)
   nearness = 1.0 / (1.0 + moments_away * moments_away / 40.0)
   look = Look {
@@ -54,12 +61,24 @@ fn paint_grains(
   written: Moment,
   look: Look,
 ) {
+  claim if look.share >= 1.0 {
+    paint_streak.calls.size == grains.count(
+      grain => is_in_view(frame.camera, grain.lane, angle_at(grain, written, frame.tick))
+    )
+  }
+
   camera = frame.camera
   grain_size = 0.45 + camera.scale
   sweep = frame.speed.abs() * exposure_seconds * radians_per_step
   brush.line_width = grain_size
   brush.stroke_style = look.color
   for index, grain in grains {
+    invariant if look.share >= 1.0 {
+      paint_streak.calls.size == grains[..index].count(
+        it => is_in_view(camera, it.lane, angle_at(it, written, frame.tick))
+      )
+    }
+
     // This steps through the numbers from 0 to 1 in an order that spreads them along a line.
     if F64(index * 37 % 100) / 100.0 > look.share { continue }
 
@@ -77,9 +96,18 @@ fn paint_grains(
     (dx, dy) = (y * streak / 2.0, -x * streak / 2.0)
     (from_x, from_y) = camera.to_screen(x - dx, y - dy)
     (to_x, to_y) = camera.to_screen(x + dx, y + dy)
-    brush.begin_path()
-    brush.move_to(from_x, from_y)
-    brush.line_to(to_x, to_y)
-    brush.stroke()
+    paint_streak(brush, from_x, from_y, to_x, to_y)
   }
+}
+
+fn paint_streak(brush: CanvasRenderingContext2D, from_x: F64, from_y: F64, to_x: F64, to_y: F64) {
+  brush.begin_path()
+  brush.move_to(from_x, from_y)
+  brush.line_to(to_x, to_y)
+  brush.stroke()
+}
+
+spec fn is_in_view(camera: Camera, lane: Lane, angle: Angle) -> Bool {
+  (radius, radians) = (F64(inner_radius + lane) + 0.5, F64(angle) * radians_per_step)
+  not camera.is_behind_planet(radius * radians.cos(), -radius * radians.sin())
 }

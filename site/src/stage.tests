@@ -1,6 +1,9 @@
 import test_tabs { BrowserTab, TestColor, css, wait }
+import ./ink { line_through }
+import ./rings { Rings }
 import ./visitor {
-  camera_of, draw_bar, go_to_moment, has_ink, is_seen_within, open_page, point_to, shows_bar,
+  bar, camera_of, draw_bar, go_to_moment, has_ink, is_seen_within, open_page, open_still, point_to,
+  shows_bar,
 }
 
 with test_tabs
@@ -35,6 +38,26 @@ test "a drawing stops the rings, scatters when they play, and comes back pixel f
   expect not shows_bar(tab, 60)
   wait(10s)
   expect is_seen_within(10, () => shows_bar(tab, 60) and pixels_along_bar(tab, 60) == drawn)
+}
+
+// Its first grains and its last make two bars, and those between are heaped on the far side.
+fn bars_with_heap(dots: Size) -> Rings {
+  var rings = Rings()
+  rings.write(7, [bar(-60)] + List.filled(dots, line_through([(250, -200)])) + [bar(60)])
+  rings
+}
+
+test "a message of 10,000 grains is painted as fully as a small one" {
+  set_time_limit(120s)
+
+  // A grain's glint repeats with every fifth, so the heaps differ by a multiple of five.
+  (small, large) = (bars_with_heap(4), bars_with_heap(599))
+  expect large.messages[0].grains.size == 10_000
+  (small_tab, large_tab) = (open_still(small), open_still(large))
+  for x in [-60, 60] {
+    expect shows_bar(small_tab, x)
+    expect pixels_along_bar(large_tab, x) == pixels_along_bar(small_tab, x)
+  }
 }
 
 test "ink shows under the pen before it's lifted" {

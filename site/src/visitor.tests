@@ -1,6 +1,9 @@
 // Helpers for the page tests, which work in the rings' own coordinates.
 import test_tabs { BrowserTab, css, open_blank_tab, wait }
 import ./camera { Camera }
+import ./ink { Line, line_through }
+import ./packing { pack }
+import ./rings { Rings }
 
 // Every frame has to be painted, so a test has few of them.
 pub fn open_page(address: Str = "/", browser: Str = "tab") -> BrowserTab {
@@ -8,6 +11,17 @@ pub fn open_page(address: Str = "/", browser: Str = "tab") -> BrowserTab {
   tab.resize(1000, 700)
   tab.set_frame_rate(5)
   tab.visit(address)
+  wait(400ms)
+  tab
+}
+
+// Opens a link for somebody who prefers less motion, so the rings stand at their first message.
+pub fn open_still(rings: Rings) -> BrowserTab {
+  tab = open_blank_tab()
+  tab.resize(1000, 700)
+  tab.set_frame_rate(5)
+  tab.set_reduced_motion(true)
+  tab.visit("/#rings={pack(rings)}")
   wait(400ms)
   tab
 }
@@ -29,6 +43,9 @@ pub fn draw_bar(tab: BrowserTab, x: Int) {
   point_to(tab, x, 340)
   tab.pointer_up()
 }
+
+// The line that `draw_bar` makes, which has 208 grains.
+pub fn bar(x: Int) -> Line { line_through([(x, 220), (x, 340)]) }
 
 // Whether a bright line of ink passes through a place, where scattered dust would be faint.
 pub fn has_ink(tab: BrowserTab, x: F64, y: F64) -> Bool {
