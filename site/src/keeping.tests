@@ -1,5 +1,5 @@
 import test_tabs { BrowserTab, css, wait }
-import ./packing { forged_spokes }
+import ./packing { forged_spokes, old_link }
 import ./visitor { draw_bar, go_to_moment, is_seen_within, open_page, shows_bar, shows_greeting }
 
 with test_tabs
@@ -25,6 +25,24 @@ test "a drawing is still there after a reload, at its own moment" {
   draw_bar(tab, 50)
   tab.reload()
   expect gathers_bar(tab, 50) and tab.value("Moment in the cycle") == "90"
+}
+
+test "rings that were saved or sent earlier still open, with all six of their messages" {
+  tab = open_page()
+  if each(true, false) {
+    tab.store(:local, "rings", "\"{old_link}\"", is_heard: false)
+    tab.reload()
+  } else {
+    tab.visit("/#rings={old_link}")
+  }
+
+  tips = List.filled_by(
+    tab.count(css(".show")),
+    place => tab.attribute(css(".shelf li:nth-child({place + 1}) .show"), "data-tip"),
+  )
+  expect tips == [1, 18, 41, 42, 91, 127].map(moment => some("Gathers at moment {moment}"))
+  go_to_moment(tab, 41)
+  expect shows_bar(tab, -60) and shows_bar(tab, 0) and tab.is_visible("Show “HI ♥”")
 }
 
 test "two tabs keep each other's messages" {

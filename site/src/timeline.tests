@@ -1,8 +1,9 @@
 import test_tabs { BrowserTab, css, wait }
 import ./ink { line_through }
+import ./packing { old_link, unpack }
 import ./rings { Rings }
 import ./scatter { plain_scatter }
-import ./visitor { draw_bar, go_to_moment, is_seen_within, open_page, shows_bar }
+import ./visitor { draw_bar, go_to_moment, is_seen_within, open_page, open_still, shows_bar }
 
 with test_tabs
 
@@ -45,6 +46,25 @@ test "the timeline marks each message, and the free moment where they're most sc
   tab.click("New message")
   expect tab.texts(css(".now")) == ["Moment {best} of 127"]
   expect tab.is_visible("Your dust is at its most scattered. Write the next message here.")
+}
+
+test "with five messages, every bar and the suggestion count them all" {
+  set_time_limit(120s)
+  var rings = unpack(old_link) else panic("the link was refused")
+  rings.erase(0)
+  tab = open_still(rings)
+  scatter = List.filled_by(127, moment => plain_scatter(rings, moment))
+  for moment, height in bar_heights(scatter) {
+    expect tab.attribute(css(".bars span:nth-child({moment + 1})"), "style")
+      == "height: {height.round_to(1).without_exponent()}%;"
+  }
+
+  free =
+    List.filled_by(127, moment => moment).filter(moment => not [17, 40, 41, 90, 126].has(moment))
+  best = 1 + (free.min_by(moment => -scatter[moment]) else panic("some are free"))
+  expect moments_under(tab, ".pin") == [18, 41, 42, 91, 127]
+  tab.click("New message")
+  expect moments_under(tab, ".suggestion") == [best] and moments_under(tab, ".playhead") == [best]
 }
 
 test "two messages play in turn, and each is scrambled while the other is clear" {

@@ -1,0 +1,55 @@
+import test_tabs { BrowserTab, css, wait }
+import ./orbit { Moment }
+import ./packing { pack }
+import ./rings { Rings }
+import ./visitor { bar, open_page, open_still, shows_bar }
+
+with test_tabs
+
+// Some are neighbors, and they lie on both sides of the cycle's end. Each has a bar at its own x.
+const bars: List<(Moment, Int)> = [(0, -150), (1, 90), (3, -30), (122, 150), (123, -90), (124, 30)]
+
+fn six_bars() -> Rings {
+  var rings = Rings()
+  for (moment, x) in bars { rings.write(moment, [bar(x)]) }
+  rings
+}
+
+fn clear_bars(tab: BrowserTab) -> List<Int> { bars.map(it => it.1).filter(x => shows_bar(tab, x)) }
+
+// Waits until the playhead stands still, and gives the moment on show and the bars that are clear.
+// Then it waits until the playhead moves on, which has to be about 1.8 seconds after it stopped.
+fn next_rest(tab: BrowserTab) -> (Text, List<Int>) {
+  expect frames_until(tab, is_moving: false) < 125
+  seen = (tab.value("Moment in the cycle"), clear_bars(tab))
+  expect 8 <= frames_until(tab, is_moving: true) <= 10
+  seen
+}
+
+// Counts the frames until one of them does or doesn't move the playhead, and gives up at 125.
+fn frames_until(tab: BrowserTab, is_moving: Bool = true) -> Int {
+  for frames in 1..125 {
+    before = tab.attribute(css(".playhead"), "style")
+    wait(200ms)
+    if (tab.attribute(css(".playhead"), "style") != before) == is_moving { return frames }
+  }
+
+  125
+}
+
+test "playing rests on each of six messages in turn, and only that one is clear" {
+  set_time_limit(180s)
+  tab = open_page(address: "/#rings={pack(six_bars())}")
+  for (moment, x) in bars + [bars[0]] { expect next_rest(tab) == ("{moment + 1}", [x]) }
+
+  // By now, each of the link's cards has been revealed.
+  expect tab.count(css(".show path")) == 6 and tab.is_visible("Pause")
+}
+
+test "somebody who prefers less motion jumps straight to each message" {
+  tab = open_still(six_bars())
+  for (moment, x) in bars.reversed() {
+    tab.type("Moment in the cycle", "{moment + 1}")
+    expect clear_bars(tab) == [x]
+  }
+}
