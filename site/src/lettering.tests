@@ -1,6 +1,6 @@
 import ./rings { dust_per_message }
 
-const letters: List<Char> = "ABCDEFGHIJKLMNOPQRSTUVWXYZ0123456789.,:!?'-+&♥ ".chars.list()
+pub const letters: List<Char> = "ABCDEFGHIJKLMNOPQRSTUVWXYZ0123456789.,:!?'-+&♥ ".chars.list()
 
 fn expect_to_fit(words: Str) {
   lines = lines_for(words)
