@@ -56,6 +56,7 @@ spec fn Line.dust_before(self, end: Int) -> Int { range_list(0, end).sum(index =
 // How many grains the line uses up, including any that miss the rings.
 pub fn Line.dust(self) -> Int {
   claim result == @dust_before(@points.size)
+  claim @points.size <= result <= 10_000 * @points.size
 
   var total = 0
   for index in 0..@points.size { total += @dust_to(index) }

@@ -1,34 +1,57 @@
 // The rings as one short text, to save or to put in a link. It holds only the lines, since the same
 // lines always give the same grains.
 //
-// The text is base64 of a version byte and a count of messages. A message is its moment, its tint,
-// its caption and its lines. A caption has one byte for its size, a list has two, and a point takes
-// three.
+// The text is base64 of the bytes that format.stet describes.
 import codec
-import ./ink { Coordinate, Line, Point, farthest }
-import ./orbit { Moment }
-import ./rings { Message, Rings, Tint }
+import ./format { fits, line_bytes, lines_fit, message_bytes, point_bytes, rings_bytes }
+import ./ink { Line, farthest }
+import ./reader { Entry, Reader, coordinate_span, is_entry_of }
+import ./rings { Message, Rings, dust_of }
 
 const version: u8 = 1
-const coordinate_span = 4096
 
 pub fn pack(rings: Rings) -> Text {
+  claim codec.from_base64_exact(result, codec.base64_url_safe) == some(rings_bytes(rings.messages))
+  claim never panics
+
+  proof every_message_fits(rings)
   var bytes: List<u8> = [version, u8(rings.messages.size)]
-  for message in rings.messages { put_message(edit bytes, message) }
+  for index, message in rings.messages {
+    invariant bytes
+      == [1, u8(rings.messages.size)] + rings.messages[..index].flat_map(message_bytes)
+
+    put_message(edit bytes, message)
+  }
+
+  proof codec.base64_round_trip(bytes, codec.base64_url_safe)
   codec.base64_url(bytes)
 }
 
 fn put_message(edit bytes: List<u8>, message: Message) {
+  claim bytes == old bytes + message_bytes(message)
+
   bytes.extend([u8(message.moment), u8(Int(message.tint)), u8(message.caption.size)])
   bytes.extend(message.caption)
   bytes.put_be16(u16(message.lines.size))
-  for line in message.lines {
-    bytes.put_be16(u16(line.points.size))
-    for point in line.points {
-      both = (point.x + farthest) * coordinate_span + point.y + farthest
-      bytes.push(u8(both / 65_536))
-      bytes.put_be16(u16(both % 65_536))
-    }
+  spec start = bytes
+  for index, line in message.lines {
+    invariant bytes == start + message.lines[..index].flat_map(line_bytes)
+
+    put_line(edit bytes, line)
+  }
+}
+
+fn put_line(edit bytes: List<u8>, line: Line) {
+  claim bytes == old bytes + line_bytes(line)
+
+  bytes.put_be16(u16(line.points.size))
+  spec start = bytes
+  for index, point in line.points {
+    invariant bytes == start + line.points[..index].flat_map(point_bytes)
+
+    both = (point.x + farthest) * coordinate_span + point.y + farthest
+    bytes.push(u8(both / 65_536))
+    bytes.put_be16(u16(both % 65_536))
   }
 }
 
@@ -36,50 +59,86 @@ fn put_message(edit bytes: List<u8>, message: Message) {
 // anybody, so each message is written by the same rules as a visitor's, and has to have a tint of
 // its own and a later moment than the one before.
 pub fn unpack(text: Str) -> Rings? {
-  var reader = Reader { bytes: try codec.from_base64_exact(text, codec.base64_url_safe) }
+  spec decoded = codec.from_base64_exact(text, codec.base64_url_safe)
+  claim never panics
+
+  // Each message that's listed becomes one of its own, so no moment is listed twice.
+  claim if result is some(found) {
+    decoded is some(listed) and listed.size > 1 and found.messages.size == listed[1]
+  }
+
+  claim every saved: Rings {
+    if saved.messages.all(fits) and decoded == some(rings_bytes(saved.messages)) { result == saved }
+  }
+
+  bytes = try codec.from_base64_exact(text, codec.base64_url_safe)
+  var reader = Reader { rest: bytes }
   if reader.number(1) != Int(version) { return none }
   var rings = Rings()
-  for _ in 0..try reader.number(1) {
-    moment = try Moment.of(try reader.number(1))
-    tint = try Tint.all.get(try reader.number(1))
-    if rings.has_tint(tint) or rings.messages.any(other => other.moment >= moment) { return none }
-    caption = try reader.caption()
-    var lines = List<Line>()
-    for _ in 0..try reader.number(2) { lines.push(try reader.line()) }
-    rings.write(moment, lines, caption: caption, tint: tint) catch _ { return none }
+  count = try reader.number(1)
+  prove every saved: Rings {
+    if bytes == rings_bytes(saved.messages) {
+      count == saved.messages.size and reader.rest == saved.messages.flat_map(message_bytes)
+    }
   }
 
-  if reader.at == reader.bytes.size { rings } else { none }
-}
+  for index in 0..count {
+    invariant rings.messages.size == index
+    invariant every saved: Rings {
+      if saved.messages.all(fits) and bytes == rings_bytes(saved.messages) {
+        count == saved.messages.size
+          and rings.messages == saved.messages[..index]
+          and reader.rest == saved.messages[index..].flat_map(message_bytes)
+      }
+    }
 
-type Reader { bytes: List<u8>, at: Int = 0 }
-
-fn Reader.number(edit self, size: Int) -> Int? {
-  var number = 0
-  for _ in 0..size {
-    number = number * 256 + (try @bytes.get(@at))
-    @at += 1
+    entry = try reader.entry()
+    if not add_last(edit rings, entry) { return none }
   }
 
-  number
+  if reader.rest.is_empty() { rings } else { none }
 }
 
-fn Reader.caption(edit self) -> Text? {
-  size = try @number(1)
-  if size > @bytes.size - @at { return none }
-  @at += size
-  Text(try @bytes[@at - size..@at].utf8())
-}
-
-fn Reader.line(edit self) -> Line? {
-  var points = List<Point>()
-  for _ in 0..try @number(2) {
-    both = try @number(3)
-    x = try Coordinate.of(both / coordinate_span - farthest)
-    y = try Coordinate.of(both % coordinate_span - farthest)
-    points.push(Point { x, y })
+// Returns false if the page could never have written this message after the others.
+fn add_last(edit rings: Rings, entry: Entry) -> Bool {
+  proved require entry.caption.size < 256 and lines_fit(entry.lines)
+  claim every saved: Rings {
+    spec count = (old rings.messages).size
+    if count < saved.messages.size
+        and old rings.messages == saved.messages[..count]
+        and is_entry_of(entry, saved.messages[count]) {
+      result and rings.messages == saved.messages[..count + 1]
+    }
   }
 
-  // An empty line uses no dust, so nothing else would limit how many there are.
-  if points.is_empty() { none } else { Line { points } }
+  if rings.has_tint(entry.tint) or rings.messages.any(other => other.moment >= entry.moment) {
+    return false
+  }
+
+  rings.write(entry.moment, entry.lines, caption: entry.caption, tint: entry.tint) catch _ {
+    return false
+  }
+
+  true
+}
+
+// Saved rings and links give back all that was written, down to each grain.
+pub proof fn reads_back(rings: Rings) {
+  claim unpack(pack(rings)) == rings
+
+  every_message_fits(rings)
+}
+
+// Each point uses some dust, so the limit on dust keeps the counts small.
+proof fn every_message_fits(rings: Rings) {
+  claim rings.messages.all(fits)
+
+  prove every message in rings.messages { fits(message) } by { dust_limits_counts(message.lines) }
+}
+
+proof fn dust_limits_counts(lines: [Line]) {
+  require lines.all(line => line.points.size > 0)
+  claim lines.size <= dust_of(lines) and every line in lines { line.points.size <= dust_of(lines) }
+
+  if lines.size > 0 { dust_limits_counts(lines[..lines.size - 1]) }
 }

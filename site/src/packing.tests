@@ -1,7 +1,7 @@
 import sha256
-import ./ink { line_through }
-import ./orbit { Grain }
-import ./rings { rings_with_spokes, spoke }
+import ./ink { Point, line_through }
+import ./orbit { Grain, Moment }
+import ./rings { Tint, rings_with_spokes, spoke }
 import ./samples { samples }
 
 fn bytes_of(rings: Rings) -> List<u8> {

@@ -46,8 +46,13 @@ pub type Rings { pub readonly messages: List<Message> }
     message.grains == grains_of(message.lines) and message.dust_used == dust_of(message.lines)
   }
 
-spec fn grains_of(lines: [Line]) -> [Grain] { lines.flat_map(line => line.grains()) }
-spec fn dust_of(lines: [Line]) -> Int { lines.sum(line => line.dust()) }
+  // A longer caption couldn't be saved, and a line with no points couldn't be read back.
+  claim every message in @messages {
+    message.caption.size < 256 and message.lines.all(line => line.points.size > 0)
+  }
+
+pub spec fn grains_of(lines: [Line]) -> [Grain] { lines.flat_map(line => line.grains()) }
+pub spec fn dust_of(lines: [Line]) -> Int { lines.sum(line => line.dust()) }
 
 proof fn dust_covers_grains(lines: [Line]) {
   claim grains_of(lines).size <= dust_of(lines)
@@ -118,6 +123,7 @@ pub fn Rings.write(
   caption: Str = "",
   tint: Tint? = none,
 ) {
+  require caption.size < 256 and lines.all(line => line.points.size > 0)
   proved require if tint is some(chosen) { not @has_tint(chosen) }
 
   spec earlier = old @message_at(moment)
