@@ -40,10 +40,12 @@ fn frames_until(tab: BrowserTab, is_moving: Bool = true) -> Int {
 test "playing rests on each of six messages in turn, and only that one is clear" {
   set_time_limit(180s)
   tab = open_page(address: "/#rings={pack(six_bars())}")
-  for (moment, x) in bars + [bars[0]] { expect next_rest(tab) == ("{moment + 1}", [x]) }
+  for turn, (moment, x) in bars + [bars[0]] {
+    expect next_rest(tab) == ("{moment + 1}", [x])
 
-  // By now, each of the link's cards has been revealed.
-  expect tab.count(css(".show path")) == 6 and tab.is_visible("Pause")
+    // The link's cards are revealed one at a time.
+    expect tab.count(css(".show path")) == min(turn + 1, 6)
+  }
 }
 
 test "somebody who prefers less motion jumps straight to each message" {

@@ -73,6 +73,12 @@ test "a reply to a link stays in the link, and leaves the visitor's own rings al
   expect not tab.is_visible("Go to my own")
 }
 
+test "a shared link holds every message" {
+  tab = open_page(address: "/#rings={old_link}")
+  tab.click("Share")
+  expect tab.copied()?.ends_with("/#rings={old_link}") == true
+}
+
 test "a link that was cut short says so" {
   address = shared_bar(0)
   tab = open_page(address: address[..address.size - 4])

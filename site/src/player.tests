@@ -20,6 +20,16 @@ test "a lone message is back within about twenty seconds, at any frame rate" {
   expect tick == tick_of(9) and 15_000 < ms < 21_000
 }
 
+test "the clock is slower the nearer it is to any message" {
+  side = each(1, -1)
+  speeds = [0, 1000, 32_768, 10 * 32_768].map(
+    away => Player { tick: tick_of(100) + side * away, mode: :running }.speed([
+      3, 20, 40, 60, 70, 100,
+    ])
+  )
+  expect every i in 1..4 { speeds[i] > 3.0 * speeds[i - 1] }
+}
+
 test "a rest lasts as long as it should" {
   var player = Player { tick: 0, mode: :resting(rest_ms) }
   player.advance(rest_ms - 1, [0])

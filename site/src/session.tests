@@ -1,0 +1,173 @@
+import random
+import test_tabs { BrowserTab, css, open_blank_tab, wait }
+import ./scatter { plain_scatter }
+import ./visitor { bar, draw_bar, go_to_moment, open_page, point_to, shows_bar }
+
+with test_tabs
+
+// What a visitor expects of the page, with a whole copy of the rings for each step of Undo.
+data Model { rings: Rings, now: Moment, past: List<Rings> = [], future: List<Rings> = [] }
+
+fn Model.change_to(edit self, take changed: Rings) {
+  @past.push(replace(edit @rings, changed))
+  @future.clear()
+}
+
+fn Model.write(edit self, moment: Moment, lines: [Line], caption: Str) {
+  var changed = @rings
+  changed.write(moment, lines, caption: caption) catch _ { return }
+  @change_to(changed)
+  @now = moment
+}
+
+fn Model.return_to(edit self, take other: Rings) {
+  for moment in reverse 0..127 {
+    if @rings.message_at(moment) != other.message_at(moment) { @now = moment }
+  }
+
+  @rings = other
+}
+
+fn Model.most_scattered(self) -> Moment {
+  List<Moment>
+      .filled_by(127, moment => moment)
+      .filter(moment => not @rings.is_taken(moment))
+      .min_by(moment => -plain_scatter(@rings, moment))
+    else panic("some are free")
+}
+
+type Step =
+  | go_to(Moment)
+  | draw(Int)
+  | type_words(Text)
+  | start
+  | erase(Int)
+  | clear
+  | undo
+  | redo
+  | reload
+
+// Writing is the likeliest, so that the rings fill up.
+fn any_step(edit rng: random.Rng) -> Step {
+  match rng.below(20) {
+    0..=2 => :go_to([0, 1, 60, 126][rng.below(4)])
+    3..=6 => :draw(50 * rng.below(5) - 100)
+    7..=10 => :type_words(["I", "7", "HI"][rng.below(3)])
+    11 => :start
+    12 | 13 => :erase(rng.below(6))
+    14..=16 => :undo
+    17 | 18 => :redo
+    else => if rng.below(2) == 0 { :clear } else { :reload }
+  }
+}
+
+fn take_step(tab: BrowserTab, edit model: Model, step: Step) {
+  match step {
+    :go_to(moment) => {
+      tab.type("Moment in the cycle", "{moment + 1}")
+      model.now = moment
+    }
+    :draw(x) => {
+      draw_bar(tab, x)
+      model.write(model.now, [bar(x)], "")
+    }
+    :type_words(words) => {
+      tab.type("Words to write", words)
+      tab.click("Write")
+      moment = if model.rings.is_taken(model.now) { model.most_scattered() } else { model.now }
+      model.write(moment, lines_for(words), words)
+    }
+    :start => {
+      tab.click("New message")
+      if model.rings.messages.size < 6 { model.now = model.most_scattered() }
+    }
+    :erase(place) => if model.rings.moments().get(place) is some(moment) {
+      tab.focus(css(".shelf li:nth-child({place + 1}) .erase"))
+      tab.press("enter")
+      var changed = model.rings
+      changed.erase(moment)
+      model.change_to(changed)
+    }
+    :clear => if not model.rings.messages.is_empty() {
+      tab.click("Erase everything")
+      model.change_to(Rings())
+    }
+    :undo => if model.past.pop() is some(earlier) {
+      tab.click("Undo")
+      model.future.push(model.rings)
+      model.return_to(earlier)
+    }
+    :redo => if model.future.pop() is some(later) {
+      tab.click("Redo")
+      model.past.push(model.rings)
+      model.return_to(later)
+    }
+
+    // Empty rings would open with the greeting, which has tests of its own.
+    :reload => if model.rings.moments().first() is some(first) {
+      tab.reload()
+      model = Model { rings: model.rings, now: first }
+    }
+  }
+}
+
+test "after each step of a long visit, the page shows and saves what a plain model has" {
+  set_time_limit(180s)
+  tab = open_blank_tab()
+  tab.resize(1000, 700)
+  tab.set_frame_rate(5)
+  tab.set_reduced_motion(true)
+  tab.visit("/")
+  wait(400ms)
+  var model = Model { rings: Rings(), now: 0 }, rng = random.new(each(1, 2)), most_held = 0
+  for step in [Step.go_to(60), :draw(0)] + List.filled_by(50, _ => any_step(edit rng)) {
+    take_step(tab, edit model, step)
+    expect tab.value("Moment in the cycle") == "{model.now + 1}"
+    if step is :go_to(_) { continue }
+
+    expect tab.stored(:local, "rings") == "\"{pack(model.rings)}\""
+    expect tab.count(css(".shelf li")) == model.rings.messages.size
+    expect tab.is_disabled("Undo") == model.past.is_empty()
+    expect tab.is_disabled("Redo") == model.future.is_empty()
+    most_held = max(most_held, model.rings.messages.size)
+  }
+
+  expect most_held == 6
+}
+
+test "words that are typed while the rings play go to the suggested moment" {
+  tab = open_page()
+  go_to_moment(tab, 30)
+  draw_bar(tab, 0)
+  suggestion = tab.texts(css(".best"))
+  tab.click("Play")
+  wait(4s)
+  expect tab.value("Moment in the cycle") != "30"
+  tab.type("Words to write", "hi")
+  tab.click("Write")
+  expect suggestion == ["✦ Most scattered at {tab.value("Moment in the cycle")}"]
+}
+
+test "a line that's begun while the rings play belongs to the nearest moment" {
+  tab = open_page()
+  go_to_moment(tab, 30)
+  draw_bar(tab, -100)
+  tab.click("Play")
+  wait(each(600ms, 5s))
+  nearest = tab.value("Moment in the cycle")
+  draw_bar(tab, 100)
+  expect tab.attribute(css(".current .show"), "data-tip") == "Gathers at moment {nearest}"
+  expect shows_bar(tab, 100) and shows_bar(tab, -100) == (nearest == "30")
+}
+
+test "a line that's half drawn when a link is followed isn't written on the link's rings" {
+  tab = open_page()
+  point_to(tab, 0, 220)
+  tab.pointer_down()
+  point_to(tab, 0, 340)
+  var sent = Rings()
+  sent.write(5, [bar(100)])
+  tab.visit("/#rings={pack(sent)}")
+  tab.pointer_up()
+  expect tab.count(css(".pin")) == 1 and tab.address().ends_with(pack(sent))
+}
