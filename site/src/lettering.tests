@@ -21,6 +21,31 @@ test "a letter stands upright in the middle of the near side" {
   ]
 }
 
+test "no two characters are drawn alike" {
+  drawn = letters.filter(letter => letter != ' ').map(letter => lines_for("{letter}"))
+  expect Set.of(drawn).size == letters.size - 1
+}
+
+// A letter's shape changes with its size and its place, but the number of points in each stroke
+// doesn't.
+fn stroke_sizes(words: Str) -> List<Int> { lines_for(words).map(line => line.points.size) }
+
+test "every letter is written, in order, however the rows break" (picks: List<u8>) {
+  chosen =
+    picks.map(pick => if pick % 5 == 0 { " " } else { "{letters[Int(pick) % letters.size]}" })
+  words = chosen.join("")
+  if words.is_blank() or words.char_count() > most_letters { return }
+  expect stroke_sizes(words) == chosen.filter(it => it != " ").flat_map(it => stroke_sizes(it))
+}
+
+test "words read from left to right, with the first row behind the second" {
+  dots =
+    lines_for(".'.'.'. .'.'.'.").filter(line => line.points.size == 1).map(line => line.points[0])
+  expect dots.size == 8
+  expect every i in [0, 1, 2, 4, 5, 6] { dots[i].x < dots[i + 1].x }
+  expect every i in 0..4 { dots[i].y < dots[i + 4].y }
+}
+
 test "any row of one letter lands on the rings, and has enough dust" {
   letter = "{each("B", "8", "W", "Q", "I", "♥", ",")}"
   expect_to_fit(letter.repeat(each(1, 7, 9, 13, 28)))
