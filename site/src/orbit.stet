@@ -53,7 +53,6 @@ pub proof fn is_scrambled_elsewhere(a: Grain, b: Grain, written: Moment, other: 
 
   spec steps = ticks_between(tick_of(written), tick_of(other)) / ticks_per_moment
   spec lead = turns(a.lane) - turns(b.lane)
-  prove ticks_between(tick_of(written), tick_of(other)) == steps * ticks_per_moment
 
   // The slip is a whole number of 127ths of a turn, so it's enough that this number isn't zero.
   prove slip(a, b, written, other) == (lead * steps).floor_mod(moment_count) * ticks_per_moment

@@ -6,7 +6,7 @@ import codec
 import ./format { fits, line_bytes, lines_fit, message_bytes, point_bytes, rings_bytes }
 import ./ink { Line, farthest }
 import ./reader { Entry, Reader, coordinate_span, is_entry_of }
-import ./rings { Message, Rings, dust_of }
+import ./rings { Message, Rings }
 
 const version: u8 = 1
 
@@ -123,22 +123,7 @@ fn add_last(edit rings: Rings, entry: Entry) -> Bool {
 }
 
 // Saved rings and links give back all that was written, down to each grain.
-pub proof fn reads_back(rings: Rings) {
-  claim unpack(pack(rings)) == rings
-
-  every_message_fits(rings)
-}
+pub proof fn reads_back(rings: Rings) { claim unpack(pack(rings)) == rings }
 
 // Each point uses some dust, so the limit on dust keeps the counts small.
-proof fn every_message_fits(rings: Rings) {
-  claim rings.messages.all(fits)
-
-  prove every message in rings.messages { fits(message) } by { dust_limits_counts(message.lines) }
-}
-
-proof fn dust_limits_counts(lines: [Line]) {
-  require lines.all(line => line.points.size > 0)
-  claim lines.size <= dust_of(lines) and every line in lines { line.points.size <= dust_of(lines) }
-
-  if lines.size > 0 { dust_limits_counts(lines[..lines.size - 1]) }
-}
+proof fn every_message_fits(rings: Rings) { claim rings.messages.all(fits) }

@@ -86,7 +86,6 @@ fn Reader.lines(edit self) -> List<Line>? {
   count = try @number(2)
   var found = List<Line>()
   for index in 0..count {
-    invariant found.size == index and found.all(line_fits)
     invariant every lines: List<Line> {
       if lines_fit(lines) and (old @rest).starts_with(lines_bytes(lines)) {
         count == lines.size

@@ -51,8 +51,8 @@ pub type Rings { pub readonly messages: List<Message> }
     message.caption.size < 256 and message.lines.all(line => line.points.size > 0)
   }
 
-pub spec fn grains_of(lines: [Line]) -> [Grain] { lines.flat_map(line => line.grains()) }
-pub spec fn dust_of(lines: [Line]) -> Int { lines.sum(line => line.dust()) }
+spec fn grains_of(lines: [Line]) -> [Grain] { lines.flat_map(line => line.grains()) }
+spec fn dust_of(lines: [Line]) -> Int { lines.sum(line => line.dust()) }
 
 proof fn dust_covers_grains(lines: [Line]) {
   claim grains_of(lines).size <= dust_of(lines)
