@@ -24,28 +24,53 @@ tried only in Chromium.
 
 These are proved:
 
-- **Every lane makes a whole number of turns in a cycle,** the one nearest its true speed, and
-  **no outer lane turns faster than an inner one.** Lanes that are 8 apart always differ in speed.
+- **Every lane makes a whole number of turns in a cycle,** the one nearest its speed by Kepler's law,
+  and **no outer lane turns faster than an inner one.** Lanes that are 8 apart always differ in speed.
 - **Each grain returns exactly** to where it was written, at its message's moment. It gets there by
   moving at its lane's speed at every tick, with no jump as the cycle ends.
+- **At its own moment a message is painted whole,** however large it is, with one streak for each
+  grain that the globe doesn't hide. Where a streak lands, how bright it is, and what the globe hides
+  are only tested.
 - **A message is sheared at every moment but its own.** Any two of its grains whose lanes differ in
   speed have slipped against each other by at least a 127th of a turn. That's why the number of
-  moments is a prime. No two messages share a moment.
-- **The suggested moment is free, and the messages are no more scattered at any other free one.**
-  Scatter is how many of the rings' 960 patches each message touches, added up over the messages.
+  moments is a prime. That this scrambles words is only tested.
+- **There's always a moment to suggest. It's free, and the messages are no more scattered at any other
+  free one.** Scatter is how many of the rings' 960 patches each message touches, added up over the
+  messages.
 - **Playing never skips a message.** However slow a frame is, the clock lands on the very tick of
-  each moment that it's given, rests there, and then goes on.
-- Writing or erasing a message leaves the others as they were, and a refused line changes nothing.
+  each moment that it's given, rests there, and then goes on. It rests nowhere else. That the page
+  gives it every message's moment is only tested, with six.
+- **The rings hold at most six messages of 1 to 10,000 grains,** and no two share a moment or a tint.
+- **Lines are accepted just when they're within those limits and some ink lands on the rings.** Ink
+  that misses the rings counts toward the 10,000. The message keeps its old grains and gains the new
+  ones. Writing or erasing leaves the other messages as they were, and a refusal changes nothing.
+- **Saved rings and links read back exactly,** grain for grain, in the same version of the page.
+  Writing and reading them never panics, whatever a link holds. A link that's accepted keeps the
+  limits above, and lists no moment twice.
+
+The proofs stop at the functions that hold these rules. They take for granted that two helpers
+return: the one for a lane's exact speed, and the one for the dust in a piece of a line.
+
+One rule is checked as the page runs, at each write: that a caption is under 256 bytes and no line is
+empty, since those couldn't be saved.
 
 These are only tested:
 
-- That the true speeds are Kepler's, that lines and typed words become the right grains, and that a
-  grain is put in the right patch.
-- That saved rings and links give back the same grains, and that a link which is cut short or is over
-  the limits is refused.
-- All that the page shows and does, including giving the clock the messages' moments. The tests read
-  the canvas, and see a drawing scatter and come back with the same pixels. That a sheared message is
-  too scrambled to read was judged by eye, and a dot, or a stroke along one lane, can only move.
+- That lines and typed words become the right grains.
+- That links which were sent earlier still give the same grains. One link with six messages is pinned,
+  down to each grain, and is opened from the address and from the browser's storage.
+- That a link which is cut short, or has its messages out of order, is refused.
+- **That typed words are scrambled at all 126 other moments.** The tests turn the words to the angle
+  where they best match the dust, and measure how much of the two pictures overlaps. That's 100% for
+  words that have only turned. It's at most 10% for some sample phrases, 15% for each letter and digit,
+  35% for the smallest lettering, and under half for generated words with a letter in them. That so
+  little overlap can't be read was judged by eye. Drawings aren't measured, and a dot, a dash or a
+  stroke along one lane does little more than move.
+- All that the page shows and does. The tests read the canvas, and see a drawing scatter and come back
+  with the same pixels, and each of six messages rest in turn. Long visits of writing, erasing, undoing
+  and reloading are compared with a plain model.
+
+No test reaches the dialog that shows a link when the browser won't copy it.
 
 ## What was decided
 
@@ -61,16 +86,17 @@ These are only tested:
 - Empty rings open with a greeting, which makes way when you write.
 - A reply to a link is kept in the address, so it never overwrites your own rings. A link's cards
   stay blank until their messages have gathered.
+- A link that repeats a tint or a moment, or lists its messages out of order, is refused as damaged.
 - If your device asks for less motion, the page opens paused, and jumps between moments.
 
 ## The code
 
-It's all in site/src.
+It's all in site/src. proofs/found holds hints that `stet prove` keeps for its slower proofs.
 
 | Part | Files |
 |-|-|
 | The rules | lanes, orbit, ink, rings, scatter, player |
-| Typed words, and the saved form | alphabet, lettering, samples, packing |
+| Typed words, and the saved form | alphabet, lettering, samples, format, packing, reader |
 | The picture | camera, saturn, backdrop, dust, noise |
 | The state | session, clock, pen, keeping |
 | The views | app, stage, dock, timeline, shelf, toolbar, help |
