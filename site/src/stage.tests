@@ -144,6 +144,22 @@ test "ink that passes behind the globe is hidden by it" {
   expect not has_ink(tab, -50.0, -190.0) and not has_ink(tab, 50.0, -190.0)
 }
 
+// A phone looks from higher up, so it shows rings that a wide screen has behind the globe.
+test "a line that's drawn above the globe on a phone still gathers on a wide screen" {
+  tab = open_page()
+  tab.resize(390, 800)
+  wait(400ms)
+  point_to(tab, 0, -260)
+  tab.pointer_down()
+  point_to(tab, 0, -190)
+  tab.pointer_up()
+  expect has_ink(tab, 0.0, -200.0) and has_ink(tab, 0.0, -240.0)
+
+  tab.resize(1280, 800)
+  wait(400ms)
+  expect has_ink(tab, 0.0, -200.0) and has_ink(tab, 0.0, -240.0)
+}
+
 // The lane at radius 252 makes 44 turns in a cycle, and the one at 331 makes 17. So in one moment,
 // they go 124.7 and 48.2 degrees counterclockwise from the near side.
 test "after one moment, an inner dash has gone further round than an outer one" {
