@@ -36,12 +36,8 @@ pub fn paint_ice(brush: CanvasRenderingContext2D, frame: Frame) {
 // Ink shines as it gathers and dims as it scatters, so the other messages don't drown a clear one.
 // A large message also thins out as it scatters, where nobody could miss a grain, to save time.
 pub fn paint_ink(brush: CanvasRenderingContext2D, frame: Frame, message: Message) {
-  // At its own moment a message is whole, however large it is. There's a stroke for every grain,
-  // apart from those that were written behind the globe.
-  claim if frame.tick == tick_of(message.moment) {
-    paint_streak.calls.size
-      == message.grains.count(grain => is_in_view(frame.camera, grain.lane, grain.angle))
-  }
+  // At its own moment a message is whole, however large it is, and whatever screen it's seen on.
+  claim if frame.tick == tick_of(message.moment) { paint_streak.calls.size == message.grains.size }
 
   moments_away = F64(shortest_way(frame.tick, message.moment)) / F64(ticks_per_moment)
   nearness = 1.0 / (1.0 + moments_away * moments_away / 40.0)
