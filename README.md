@@ -28,9 +28,8 @@ These are proved:
   and **no outer lane turns faster than an inner one.** Lanes that are 8 apart always differ in speed.
 - **Each grain returns exactly** to where it was written, at its message's moment. It gets there by
   moving at its lane's speed at every tick, with no jump as the cycle ends.
-- **At its own moment a message is painted whole,** however large it is, with one streak for each
-  grain that the globe doesn't hide. Where a streak lands, how bright it is, and what the globe hides
-  are only tested.
+- **At its own moment a message is painted whole,** with as many streaks as it has grains, however
+  large it is and on any screen. Where a streak lands and how bright it is are only tested.
 - **A message is sheared at every moment but its own.** Any two of its grains whose lanes differ in
   speed have slipped against each other by at least a 127th of a turn. That's why the number of
   moments is a prime. That this scrambles words is only tested.
@@ -82,6 +81,8 @@ No test reaches the dialog that shows a link when the browser won't copy it.
 - A line joins the message at the nearest moment, or starts one there. Typed words always start one.
 - The rings hold six messages of up to 10,000 grains. While a large message is scattered, only some of
   its grains are painted.
+- A phone looks from higher up than a wide screen, and can write where that has the globe in front.
+  So the globe hides scattered dust, but a message shines through it as it gathers.
 - Typing takes 28 characters: A to Z, digits, a little punctuation, and `<3` for a heart.
 - Empty rings open with a greeting, which makes way when you write.
 - A reply to a link is kept in the address, so it never overwrites your own rings. A link's cards

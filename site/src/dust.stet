@@ -2,9 +2,9 @@
 import browser
 import math { tau }
 import ./camera { Camera }
-import ./lanes { Lane, inner_radius, lane_count, turns }
+import ./lanes { inner_radius, lane_count, turns }
 import ./noise { noise }
-import ./orbit { Angle, Grain, Moment, Tick, angle_at, full_turn, tick_of, ticks_per_moment }
+import ./orbit { Grain, Moment, Tick, angle_at, full_turn, tick_of, ticks_per_moment }
 import ./player { shortest_way }
 import ./rings { Message }
 
@@ -18,6 +18,10 @@ const longest_streak = 0.14
 
 const scattered_grains = 2000.0
 
+// A wide screen has rings behind the globe that a phone shows and can write on. So ink shines
+// through the globe when it's within this many moments of gathering.
+const shining_moments = 0.2
+
 const radians_per_step = tau / F64(full_turn)
 
 // The rings' own ice, which shows the lanes turning before anything has been written.
@@ -26,8 +30,9 @@ const ice: List<Grain> = List.filled_by(900, index => Grain {
   angle: (noise(index, 21) * F64(full_turn)).to_int_clamped(0, full_turn - 1),
 })
 
-// `share` is how many of the grains to paint, from none at 0 to all at 1.
-data Look { color: Text, brightness: F64, share: F64 = 1.0 }
+// `share` is how many of the grains to paint, from none at 0 to all at 1. `through_globe` is how
+// much light is left to a grain that's behind the globe, on the same scale.
+data Look { color: Text, brightness: F64, share: F64 = 1.0, through_globe: F64 = 0.0 }
 
 pub fn paint_ice(brush: CanvasRenderingContext2D, frame: Frame) {
   paint_grains(brush, frame, ice, 0, Look { color: "#d9d2e8", brightness: 0.17 })
@@ -45,6 +50,7 @@ pub fn paint_ink(brush: CanvasRenderingContext2D, frame: Frame, message: Message
     color: message.tint.color,
     brightness: 0.28 + 0.58 * nearness,
     share: max(nearness, scattered_grains / F64(message.grains.size + 1)),
+    through_globe: max(1.0 - moments_away.abs() / shining_moments, 0.0),
   }
 
   paint_grains(brush, frame, message.grains, message.moment, look)
@@ -57,11 +63,8 @@ fn paint_grains(
   written: Moment,
   look: Look,
 ) {
-  claim if look.share >= 1.0 {
-    paint_streak.calls.size == grains.count(
-      grain => is_in_view(frame.camera, grain.lane, angle_at(grain, written, frame.tick))
-    )
-  }
+  spec is_whole = look.share >= 1.0 and look.through_globe > 0.0
+  claim if is_whole { paint_streak.calls.size == grains.size }
 
   camera = frame.camera
   grain_size = 0.45 + camera.scale
@@ -69,11 +72,7 @@ fn paint_grains(
   brush.line_width = grain_size
   brush.stroke_style = look.color
   for index, grain in grains {
-    invariant if look.share >= 1.0 {
-      paint_streak.calls.size == grains[..index].count(
-        it => is_in_view(camera, it.lane, angle_at(it, written, frame.tick))
-      )
-    }
+    invariant if is_whole { paint_streak.calls.size == index }
 
     // This steps through the numbers from 0 to 1 in an order that spreads them along a line.
     if F64(index * 37 % 100) / 100.0 > look.share { continue }
@@ -81,13 +80,14 @@ fn paint_grains(
     angle = F64(angle_at(grain, written, frame.tick)) * radians_per_step
     radius = F64(inner_radius + grain.lane) + 0.5
     (x, y) = (radius * angle.cos(), -radius * angle.sin())
-    if camera.is_behind_planet(x, y) { continue }
+    light = if camera.is_behind_planet(x, y) { look.through_globe } else { 1.0 }
+    if light == 0.0 { continue }
 
     // Even a grain that stands still has some length, and its light is spread along what it has.
     still = grain_size / (radius * camera.scale)
     streak = still + min(sweep * F64(turns(grain.lane)), longest_streak)
     glint = 0.55 + 0.45 * F64(index % 5) / 4.0
-    brush.global_alpha = look.brightness * glint * (still / streak).sqrt()
+    brush.global_alpha = look.brightness * light * glint * (still / streak).sqrt()
 
     (dx, dy) = (y * streak / 2.0, -x * streak / 2.0)
     (from_x, from_y) = camera.to_screen(x - dx, y - dy)
@@ -101,9 +101,4 @@ fn paint_streak(brush: CanvasRenderingContext2D, from_x: F64, from_y: F64, to_x:
   brush.move_to(from_x, from_y)
   brush.line_to(to_x, to_y)
   brush.stroke()
-}
-
-spec fn is_in_view(camera: Camera, lane: Lane, angle: Angle) -> Bool {
-  (radius, radians) = (F64(inner_radius + lane) + 0.5, F64(angle) * radians_per_step)
-  not camera.is_behind_planet(radius * radians.cos(), -radius * radians.sin())
 }

@@ -1,5 +1,5 @@
 import test_tabs { BrowserTab, TestColor, css, wait }
-import ./ink { line_through }
+import ./ink { Line, Point, line_through }
 import ./rings { Rings }
 import ./visitor {
   bar, camera_of, draw_bar, go_to_moment, has_ink, is_seen_within, open_page, open_still, point_to,
@@ -134,14 +134,20 @@ test "the first message is gold, and the second is blue" {
   expect gold.sum(color => color.r - color.b) > 300 and blue.sum(color => color.b - color.r) > 300
 }
 
-test "ink that passes behind the globe is hidden by it" {
-  tab = open_page()
-  point_to(tab, -250, -190)
-  tab.pointer_down()
-  point_to(tab, 250, -190)
-  tab.pointer_up()
-  expect has_ink(tab, -200.0, -190.0) and has_ink(tab, 200.0, -190.0)
-  expect not has_ink(tab, -50.0, -190.0) and not has_ink(tab, 50.0, -190.0)
+// A circle looks the same however far it has turned.
+test "ink that passes behind the globe is hidden by it, except while it's gathered" {
+  circle = List.filled_by(721, step => {
+    angle = F64(step).to_radians()
+    Point.nearest(220.0 * angle.cos(), 220.0 * angle.sin())
+  })
+
+  var rings = Rings()
+  rings.write(7, [Line { points: circle }])
+  tab = open_still(rings)
+  expect has_ink(tab, 0.0, -220.0) and has_ink(tab, -176.0, -132.0)
+
+  tab.type("Moment in the cycle", each("7", "9"))
+  expect not has_ink(tab, 0.0, -220.0) and has_ink(tab, -176.0, -132.0)
 }
 
 // A phone looks from higher up, so it shows rings that a wide screen has behind the globe.
