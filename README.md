@@ -9,6 +9,7 @@ tried only in Chromium.
 
     stet run --watch    # serves it at http://127.0.0.1:8080, with Node 22.15 or later
     stet test           # runs the tests, of which the page's need Chromium
+    stet test --scripts # also runs test/crash.py, which needs Python 3.10
     stet prove          # proves the claims
     stet release        # writes the site to site/dist
 
@@ -58,6 +59,7 @@ These are only tested:
 - That lines and typed words become the right grains.
 - That links which were sent earlier still give the same grains. One link with six messages is pinned,
   down to each grain, and is opened from the address and from the browser's storage.
+- That messages outlast a browser that's killed a few seconds after they're written (test/crash.py).
 - That a link which is cut short, or has its messages out of order, is refused.
 - **That typed words are scrambled at all 126 other moments.** The tests turn the words to the angle
   where they best match the dust, and measure how much of the two pictures overlaps. That's 100% for

@@ -6,11 +6,16 @@ import storage
 
 const link_prefix = "rings="
 
-live own = storage.slot("rings", "")
+// This area outlasts a crash, where the usual one can lose a minute of saves.
+live own = storage.slot("rings", "", area: :unsent)
+
+// Earlier versions of the page saved here. It's shown until the visitor's next change.
+live earlier = storage.slot("rings", "")
+
 live linked: Text? = router.fragment().strip_prefix(link_prefix).map(packed => Text(packed))
 
 pub live is_guest = @linked is not none
-pub live kept: Text = @linked else @own.value
+pub live kept: Text = @linked else @own.found else @earlier.value
 
 pub fn keep(packed: Text) {
   if @is_guest { router.replace("#{link_prefix}{packed}") } else { @own.set(packed) }

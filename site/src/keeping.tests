@@ -1,4 +1,4 @@
-import test_tabs { BrowserTab, css, wait }
+import test_tabs { BrowserTab, TabStorageArea, css, wait }
 import ./packing { forged_spokes, old_link }
 import ./visitor { draw_bar, go_to_moment, is_seen_within, open_page, shows_bar, shows_greeting }
 
@@ -29,8 +29,8 @@ test "a drawing is still there after a reload, at its own moment" {
 
 test "rings that were saved or sent earlier still open, with all six of their messages" {
   tab = open_page()
-  if each(true, false) {
-    tab.store(:local, "rings", "\"{old_link}\"", is_heard: false)
+  if each(some(TabStorageArea.unsent), some(TabStorageArea.local), none) is some(area) {
+    tab.store(area, "rings", "\"{old_link}\"", is_heard: false)
     tab.reload()
   } else {
     tab.visit("/#rings={old_link}")
@@ -43,6 +43,20 @@ test "rings that were saved or sent earlier still open, with all six of their me
   expect tips == [1, 18, 41, 42, 91, 127].map(moment => some("Gathers at moment {moment}"))
   go_to_moment(tab, 41)
   expect shows_bar(tab, -60) and shows_bar(tab, 0) and tab.is_visible("Show “HI ♥”")
+}
+
+test "rings that an earlier version saved can be added to, and stay erased" {
+  tab = open_page()
+  tab.store(:local, "rings", "\"{forged_spokes([(3, :ice)])}\"", is_heard: false)
+  tab.reload()
+  go_to_moment(tab, 60)
+  draw_bar(tab, 100)
+  tab.reload()
+  expect tab.is_visible("Show the ice blue drawing") and tab.is_visible("Show the gold drawing")
+
+  tab.click("Erase everything")
+  tab.reload()
+  expect tab.is_visible("Show “HELLO, EARTH”")
 }
 
 test "two tabs keep each other's messages" {

@@ -125,7 +125,7 @@ test "after each step of a long visit, the page shows and saves what a plain mod
     expect tab.value("Moment in the cycle") == "{model.now + 1}"
     if step is :go_to(_) { continue }
 
-    expect tab.stored(:local, "rings") == "\"{pack(model.rings)}\""
+    expect tab.stored(:unsent, "rings") == "\"{pack(model.rings)}\""
     expect tab.count(css(".shelf li")) == model.rings.messages.size
     expect tab.is_disabled("Undo") == model.past.is_empty()
     expect tab.is_disabled("Redo") == model.future.is_empty()
