@@ -59,6 +59,22 @@ test "rings that an earlier version saved can be added to, and stay erased" {
   expect tab.is_visible("Show “HELLO, EARTH”")
 }
 
+// The first is what a later version of the format might hold.
+test "saved rings that can't be read are reported, and aren't lost to the next line" {
+  saved = each("\"Ag{old_link[2..]}\"", "\"{old_link[..100]}\"", "not JSON")
+  area = each(TabStorageArea.unsent, TabStorageArea.local)
+  tab = open_page()
+  tab.store(area, "rings", saved, is_heard: false)
+  tab.reload()
+  was_reported = tab.is_visible("Your saved rings couldn’t be read, so they’ve been set aside.")
+  draw_bar(tab, 0)
+  expect tab.stored_keys(area).any(key => tab.stored(area, key) == saved)
+  expect was_reported
+
+  tab.reload()
+  expect tab.is_visible("Show the gold drawing") and tab.count(css(".toast")) == 0
+}
+
 test "two tabs keep each other's messages" {
   set_time_limit(120s)
   (first, second) = (open_page(), open_page())
