@@ -46,7 +46,13 @@ task read_kept_rings {
   }
 
   @packed = keeping.kept
-  open(found else Rings())
+  open(found else panic("a save that won't unpack is never offered"))
+}
+
+task report_unreadable_save {
+  run while keeping.has_unreadable_save and not keeping.is_guest
+
+  toasts.show("Your saved rings couldn’t be read, so they’ve been set aside.", kind: :error)
 }
 
 fn open(found: Rings) {
@@ -125,7 +131,7 @@ pub fn clear() {
 
 // Follows each change to the rings, and makes it one step for Undo.
 fn commit() {
-  @history.record(@packed else "")
+  @history.record(@packed else panic("the rings are read as the page opens"))
   keep_rings()
 }
 
@@ -149,7 +155,7 @@ pub fn redo() {
 
 // It goes to the message that changed, which would otherwise be dust among the others.
 fn restore(text: Str) {
-  restored = unpack(text) else Rings()
+  restored = unpack(text) else panic("each step was packed, or has been read before")
   changed = @rings.first_difference(restored)
   @rings = restored
   keep_rings()
