@@ -4,6 +4,8 @@ import ./visitor { draw_bar, go_to_moment, is_seen_within, open_page, shows_bar,
 
 with test_tabs
 
+const written_to_you = "Somebody has written to you in the rings. Watch the dust gather."
+
 // The address of a link to rings that have one bar, at moment 40.
 fn shared_bar(x: Int) -> Text {
   tab = open_page(browser: "sender")
@@ -140,8 +142,40 @@ test "a link with nothing left in it still opens the page" {
 
 test "the shelf doesn't give away a link's message before it has gathered" {
   tab = open_page(address: shared_bar(0))
-  expect tab.is_visible("Somebody has written to you in the rings. Watch the dust gather.")
+  expect tab.is_visible(written_to_you)
   expect tab.texts(css(".show")) == ["?"] and tab.is_visible("Show the hidden gold message")
   expect is_seen_within(5, () => tab.is_visible("Show the gold drawing"))
   expect shows_bar(tab, 0) and tab.count(css(".show path")) == 1
+}
+
+test "a visitor who has tried their own link goes back to rings that aren't hidden" {
+  tab = open_page()
+  tab.store(:unsent, "rings", "\"{old_link}\"", is_heard: false)
+  tab.visit("/#rings={old_link}")
+  tab.reload()
+  expect tab.is_visible(written_to_you)
+  tab.click("Go to my own")
+  expect tab.count(css(".show path")) == 6 and not tab.is_visible(written_to_you)
+}
+
+test "Redo can't carry a reply from a visitor's own link into their own rings" {
+  tab = open_page()
+  draw_bar(tab, -100)
+  tab.click("Share")
+  tab.visit("/#{tab.copied()?.cut('#').1 else ""}")
+  draw_bar(tab, 100)
+  tab.click("Undo")
+  expect tab.is_enabled("Redo")
+  tab.click("Go to my own")
+  expect tab.is_disabled("Redo")
+}
+
+test "nobody is told to watch for a link's message that they've erased" {
+  tab = open_page(address: "/#rings={forged_spokes([(3, :ice), (60, :rose)])}")
+  expect tab.is_visible(written_to_you)
+  tab.click(each("Erase the hidden rose message", "Erase everything"))
+  go_to_moment(tab, 4)
+  draw_bar(tab, 100)
+  tab.click("Play")
+  expect not tab.is_visible(written_to_you)
 }
