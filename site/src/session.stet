@@ -20,6 +20,9 @@ pub var shows_samples = false
 // The messages in a link that haven't gathered yet. The shelf doesn't give them away.
 pub var sealed: List<Moment> = []
 
+// Only a message that's there, on rings that came by link, is ever hidden.
+tested claim @sealed.all(moment => keeping.is_guest and @rings.is_taken(moment))
+
 // The text that the rings were last read from or kept as.
 var packed: Text? = none
 
