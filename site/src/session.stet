@@ -26,6 +26,9 @@ tested claim @sealed.all(moment => keeping.is_guest and @rings.is_taken(moment))
 // The text that the rings were last read from or kept as.
 var packed: Text? = none
 
+// Whether they were read from a link, which may hold the very same text as the visitor's own save.
+var came_by_link = false
+
 // Its steps are packed too, which makes them far smaller than the grains would.
 var history = History<Text>.new(max_steps: 200)
 
@@ -40,7 +43,7 @@ pub live has_suggestion = @has_writing and not @rings.is_full()
 task read_kept_rings {
   restart on keeping.kept, keeping.is_guest
 
-  if @packed == keeping.kept { return }
+  if @packed == keeping.kept and @came_by_link == keeping.is_guest { return }
   found = unpack(keeping.kept)
   if found is none and keeping.is_guest {
     toasts.show("That link is damaged. Part of it may have been cut off.", kind: :error)
@@ -49,6 +52,7 @@ task read_kept_rings {
   }
 
   @packed = keeping.kept
+  @came_by_link = keeping.is_guest
   open(found else panic("a save that won't unpack is never offered"))
 }
 
@@ -139,6 +143,7 @@ fn commit() {
 }
 
 fn keep_rings() {
+  @sealed = @sealed.filter(moment => @rings.is_taken(moment))
   text = pack(@rings)
   @packed = text
   keeping.keep(text)
