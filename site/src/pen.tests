@@ -1,0 +1,36 @@
+import test_tabs { BrowserTab, css, wait }
+import ./packing { pack }
+import ./rings { Rings }
+import ./visitor { bar, go_to_moment, open_page, point_to }
+
+with test_tabs
+
+// Draws as `draw_bar` does, but leaves the pen down.
+fn begin_bar(tab: BrowserTab, x: Int) {
+  point_to(tab, x, 220)
+  tab.pointer_down()
+  point_to(tab, x, 340)
+}
+
+fn has_saved(tab: BrowserTab, rings: Rings) -> Bool {
+  tab.stored(:unsent, "rings") == "\"{pack(rings)}\""
+}
+
+test "two tabs that are drawn on at the same time keep both lines" {
+  set_time_limit(120s)
+  (first, second) = (open_page(), open_page())
+  go_to_moment(first, 10)
+  go_to_moment(second, 60)
+  begin_bar(first, -100)
+  begin_bar(second, 100)
+  first.pointer_up()
+  wait(400ms)
+  second.pointer_up()
+  wait(400ms)
+
+  var both = Rings()
+  both.write(9, [bar(-100)])
+  both.write(59, [bar(100)])
+  expect has_saved(first, both)
+  expect first.count(css(".pin")) == 2 and second.count(css(".pin")) == 2
+}
