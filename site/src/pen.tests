@@ -34,3 +34,33 @@ test "two tabs that are drawn on at the same time keep both lines" {
   expect has_saved(first, both)
   expect first.count(css(".pin")) == 2 and second.count(css(".pin")) == 2
 }
+
+type Interruption = reload | help | other_tab_writes | other_tab_erases
+
+test "whatever interrupts a line, it's saved at its own moment, with whatever else is there" {
+  set_time_limit(120s)
+  tab = open_page()
+  tab.set_reduced_motion(true)
+  var rings = Rings()
+  rings.write(5, [bar(-100)])
+  tab.store(:unsent, "rings", "\"{pack(rings)}\"")
+  tab.type("Moment in the cycle", "60")
+  begin_bar(tab, 100)
+
+  match each(Interruption.all) {
+    :reload => tab.reload()
+    :help => tab.press("?")
+    :other_tab_writes => {
+      rings.write(59, [bar(0)])
+      tab.store(:unsent, "rings", "\"{pack(rings)}\"")
+    }
+    :other_tab_erases => {
+      rings = Rings()
+      tab.store(:unsent, "rings", "\"{pack(rings)}\"")
+    }
+  }
+
+  tab.pointer_up()
+  rings.write(59, [bar(100)])
+  expect has_saved(tab, rings)
+}
