@@ -89,6 +89,8 @@ No test reaches the dialog that shows a link when the browser won't copy it.
 - Empty rings open with a greeting, which makes way when you write.
 - A reply to a link is kept in the address, so it never overwrites your own rings. A link's cards
   stay blank until their messages have gathered.
+- A line is kept if the page is reloaded or another tab saves while it's being drawn. It's dropped
+  only if a link is followed or left.
 - Saved rings that can't be read are reported, and their text stays in the browser's storage. The
   page has no way to get them back.
 - A link that repeats a tint or a moment, or lists its messages out of order, is refused as damaged.

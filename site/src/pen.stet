@@ -58,13 +58,13 @@ pub fn finish() {
   if finished.has_landed { _ = session.write(clock.moment, [finished.line]) }
 }
 
-// Forgets the line, for when the rings that it was drawn on have been replaced.
+// Forgets the line, for when a link is followed or left, and other rings come on show.
 pub fn abandon() { @stroke = none }
 
-// A button that's let go in another window may never be reported.
+// A button that's let go in another window, or after the page has gone, may never be reported.
 task finish_on_leaving {
   loop {
-    await Window.wait_for(["blur"])
+    await Window.wait_for(["blur", "pagehide"])
     finish()
   }
 }

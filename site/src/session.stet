@@ -51,6 +51,7 @@ task read_kept_rings {
     return
   }
 
+  if keeping.is_guest or @came_by_link { pen.abandon() }
   @packed = keeping.kept
   @came_by_link = keeping.is_guest
   open(found else panic("a save that won't unpack is never offered"))
@@ -63,11 +64,14 @@ task report_unreadable_save {
 }
 
 fn open(found: Rings) {
-  pen.abandon()
   @history.clear()
-  @shows_samples = found.messages.is_empty()
-  @rings = if @shows_samples { samples() } else { found }
+  @rings = found
   @sealed = if keeping.is_guest { found.moments() } else { [] }
+
+  // If another tab has saved in the middle of a line, the line joins what it saved.
+  pen.finish()
+  @shows_samples = @rings.messages.is_empty()
+  if @shows_samples { @rings = samples() }
   clock.begin_with(@stops[0])
 }
 
