@@ -1,7 +1,7 @@
 import test_tabs { BrowserTab, css, wait }
 import ./packing { pack }
 import ./rings { Rings }
-import ./visitor { bar, go_to_moment, open_page, point_to }
+import ./visitor { bar, camera_of, go_to_moment, open_page, point_to, shows_bar }
 
 with test_tabs
 
@@ -63,4 +63,23 @@ test "whatever interrupts a line, it's saved at its own moment, with whatever el
   tab.pointer_up()
   rings.write(59, [bar(100)])
   expect has_saved(tab, rings)
+}
+
+fn put_finger(tab: BrowserTab, finger: Int, x: F64, y: F64) {
+  (screen_x, screen_y) = camera_of(tab).to_screen(x, y)
+  tab.finger_down(css(".stage"), screen_x, screen_y, finger: finger)
+}
+
+fn slide_finger(tab: BrowserTab, finger: Int, x: F64, y: F64) {
+  (screen_x, screen_y) = camera_of(tab).to_screen(x, y)
+  tab.finger_move(css(".stage"), screen_x, screen_y, finger: finger)
+}
+
+test "a thumb that rests on the sky doesn't stop a finger from drawing" {
+  tab = open_page()
+  put_finger(tab, 1, -400.0, 300.0)
+  put_finger(tab, 2, 0.0, 220.0)
+  slide_finger(tab, 2, 0.0, 340.0)
+  tab.finger_up(finger: 2)
+  expect shows_bar(tab, 0)
 }
