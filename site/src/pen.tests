@@ -1,7 +1,7 @@
 import test_tabs { BrowserTab, css, wait }
 import ./packing { pack }
 import ./rings { Rings }
-import ./visitor { bar, camera_of, go_to_moment, open_page, point_to, shows_bar }
+import ./visitor { bar, camera_of, go_to_moment, has_ink, open_page, point_to, shows_bar }
 
 with test_tabs
 
@@ -82,4 +82,26 @@ test "a thumb that rests on the sky doesn't stop a finger from drawing" {
   slide_finger(tab, 2, 0.0, 340.0)
   tab.finger_up(finger: 2)
   expect shows_bar(tab, 0)
+}
+
+// The finger begins on the rings or on the globe, and the thumb comes down before it or after.
+test "the first pointer to reach the rings draws its whole line, whatever another does" {
+  set_time_limit(120s)
+  tab = open_page()
+  start = each(220, 0)
+  for finger in each([1, 2], [2, 1]) {
+    if finger == 1 {
+      put_finger(tab, 1, -400.0, 300.0)
+    } else {
+      put_finger(tab, 2, 0.0, F64(start))
+    }
+  }
+
+  slide_finger(tab, 1, -420.0, 300.0)
+  slide_finger(tab, 2, 0.0, 280.0)
+  slide_finger(tab, 1, -200.0, 250.0)
+  tab.finger_up(finger: 1)
+  slide_finger(tab, 2, 0.0, 340.0)
+  tab.finger_up(finger: 2)
+  expect shows_bar(tab, 0) and not has_ink(tab, -200.0, 250.0)
 }
