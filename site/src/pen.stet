@@ -4,14 +4,17 @@ import ./ink { Line, Point }
 import ./rings { Message }
 import ./session
 
-// A pointer that's down. Until it has landed on the rings, its line is just its latest point.
-data Stroke { pointer: Int, line: Line, has_landed: Bool = false }
+data Stroke { pointer: Int, line: Line }
 
 var stroke: Stroke? = none
 
-pub live is_down = @stroke is not none
+// The latest point of each pointer that's down, but hasn't reached the rings. The first one to get
+// there draws, so a thumb can rest on the sky.
+var waiting = Map<Int, Point>()
 
-pub live wet_ink: Message? = if @stroke is some(stroke) and stroke.has_landed {
+pub live is_down = @stroke is not none or not @waiting.is_empty()
+
+pub live wet_ink: Message? = if @stroke is some(stroke) {
   Message {
     moment: clock.moment,
     tint: session.rings.tint_at(clock.moment),
@@ -23,22 +26,26 @@ pub live wet_ink: Message? = if @stroke is some(stroke) and stroke.has_landed {
 
 // A second finger is ignored, so that it doesn't spoil the first one's line.
 pub fn press(pointer: Int, point: Point, is_on_rings: Bool) {
-  if @stroke is some(stroke) and stroke.pointer != pointer { return }
-  finish()
-  @stroke = Stroke { pointer, line: Line { points: [point] } }
+  lift(pointer)
+  if @stroke is not none { return }
+  @waiting[pointer] = point
   move(pointer, point, is_on_rings)
 }
 
 pub fn move(pointer: Int, point: Point, is_on_rings: Bool) {
-  current = @stroke else return
-  if current.pointer != pointer { return }
-  if not current.has_landed and not is_on_rings {
-    @stroke = Stroke { pointer, line: Line { points: [point] } }
-    return
+  if @stroke is some(stroke) {
+    if stroke.pointer == pointer { draw(pointer, stroke.line.extended_to(point)) }
+  } else if @waiting.get(pointer) is some(start) {
+    if is_on_rings {
+      draw(pointer, Line { points: [start] }.extended_to(point))
+    } else {
+      @waiting[pointer] = point
+    }
   }
+}
 
+fn draw(pointer: Int, take line: Line) {
   session.dismiss_samples()
-  line = current.line.extended_to(point)
   if session.rings.refusal_of(clock.moment, line.dust()) is some(refusal) {
     finish()
     session.refuse(refusal)
@@ -46,16 +53,18 @@ pub fn move(pointer: Int, point: Point, is_on_rings: Bool) {
   }
 
   clock.stop_dead()
-  @stroke = Stroke { pointer, line, has_landed: true }
+  @stroke = Stroke { pointer, line }
 }
 
 pub fn lift(pointer: Int) {
+  _ = @waiting.swap_remove(pointer)
   if @stroke?.pointer == pointer { finish() }
 }
 
 pub fn finish() {
+  @waiting.clear()
   finished = @stroke.take() else return
-  if finished.has_landed { _ = session.write(clock.moment, [finished.line]) }
+  _ = session.write(clock.moment, [finished.line])
 }
 
 // Forgets the line, for when a link is followed or left, and other rings come on show.
