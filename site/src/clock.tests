@@ -48,6 +48,16 @@ test "playing rests on each of six messages in turn, and only that one is clear"
   }
 }
 
+test "a link plays its first message first, even if its last is just before that in the cycle" {
+  set_time_limit(120s)
+  var rings = Rings()
+  rings.write(0, [bar(-150)])
+  rings.write(each(125, 126), [bar(90)])
+  tab = open_page(address: "/#rings={pack(rings)}")
+  expect tab.texts(css(".show")) == ["?", "?"]
+  expect next_rest(tab) == ("1", [-150])
+}
+
 test "somebody who prefers less motion jumps straight to each message" {
   tab = open_still(six_bars())
   for (moment, x) in bars.reversed() {
