@@ -28,7 +28,11 @@ task keep_time {
 fn prefers_stillness() -> Bool { Window.matches_media("(prefers-reduced-motion: reduce)") }
 
 pub fn begin_with(first: Moment) {
-  @player = if prefers_stillness() { Player.held_at(first) } else { Player.approaching(first) }
+  @player = if prefers_stillness() {
+    Player.held_at(first)
+  } else {
+    Player.approaching(first, session.stops)
+  }
 }
 
 pub fn go_to(target: Moment) {

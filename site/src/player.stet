@@ -15,7 +15,14 @@ pub fn Player.held_at(moment: Moment) -> Player {
 }
 
 // Starts where the message at this moment is a spiral that's about to unwind.
-pub fn Player.approaching(moment: Moment) -> Player {
+pub fn Player.approaching(moment: Moment, stops: [Moment]) -> Player {
+  // No message is on show yet, and none comes before this one.
+  claim result.mode == :running and ticks_until(result.tick, moment) <= 2 * ticks_per_moment
+  claim every stop in stops {
+    result.tick != tick_of(stop)
+      and ticks_until(result.tick, moment) <= ticks_until(result.tick, stop)
+  }
+
   Player { tick: (tick_of(moment) - 2 * ticks_per_moment).floor_mod(cycle), mode: :running }
 }
 
