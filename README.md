@@ -38,8 +38,9 @@ These are proved:
   free one.** Scatter is how many of the rings' 960 patches each message touches, added up over the
   messages.
 - **Playing never skips a message.** However slow a frame is, the clock lands on the very tick of
-  each moment that it's given, rests there, and then goes on. It rests nowhere else. That the page
-  gives it every message's moment is only tested, with six.
+  each moment that it's given, rests there, and then goes on. It rests nowhere else, and it starts
+  with no message between it and the first. That the page gives it every message's moment, and the
+  earliest as the first, is only tested.
 - **The rings hold at most six messages of 1 to 10,000 grains,** and no two share a moment or a tint.
 - **Lines are accepted just when they're within those limits and some ink lands on the rings.** Ink
   that misses the rings counts toward the 10,000. The message keeps its old grains and gains the new

@@ -23,7 +23,9 @@ pub fn Player.approaching(moment: Moment, stops: [Moment]) -> Player {
       and ticks_until(result.tick, moment) <= ticks_until(result.tick, stop)
   }
 
-  Player { tick: (tick_of(moment) - 2 * ticks_per_moment).floor_mod(cycle), mode: :running }
+  since_previous = stops.map(stop => ticks_until(tick_of(stop), moment)).min() else cycle
+  lead = min(2 * ticks_per_moment, since_previous / 2)
+  Player { tick: (tick_of(moment) - lead).floor_mod(cycle), mode: :running }
 }
 
 pub fn Player.is_playing(self) -> Bool { @mode is not :held(_) }
