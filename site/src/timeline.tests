@@ -3,7 +3,9 @@ import ./ink { line_through }
 import ./packing { old_link, unpack }
 import ./rings { Rings }
 import ./scatter { plain_scatter }
-import ./visitor { draw_bar, go_to_moment, is_seen_within, open_page, open_still, shows_bar }
+import ./visitor {
+  draw_bar, go_to_moment, is_seen_within, open_page, open_still, shows_bar, shows_greeting,
+}
 
 with test_tabs
 
@@ -79,13 +81,25 @@ test "two messages play in turn, and each is scrambled while the other is clear"
 
 test "a click on a bar goes to that bar's moment" {
   tab = open_page()
-  strip = tab.bounding_box(css(".timeline"))
   for moment in [1, 9, 64, 120, 127] {
-    tab.point_at(css(".timeline"), strip.width * (F64(moment) - 0.5) / 127.0, 25.0)
-    tab.pointer_down()
-    tab.pointer_up()
+    click_bar(tab, moment)
     expect tab.texts(css(".now")) == ["Moment {moment} of 127"] and tab.is_visible("Play")
   }
+}
+
+fn click_bar(tab: BrowserTab, moment: Int) {
+  strip = tab.bounding_box(css(".timeline"))
+  tab.point_at(css(".timeline"), strip.width * (F64(moment) - 0.5) / 127.0, 25.0)
+  tab.pointer_down()
+  tab.pointer_up()
+}
+
+test "a click on the bar of the message that's on show holds it there" {
+  tab = open_page()
+  expect is_seen_within(5, () => shows_greeting(tab))
+  click_bar(tab, 13)
+  wait(4s)
+  expect tab.is_visible("Play") and shows_greeting(tab)
 }
 
 test "a line that's begun while the rings are still gliding belongs to the chosen moment" {
