@@ -102,6 +102,20 @@ test "a click on the bar of the message that's on show holds it there" {
   expect tab.is_visible("Play") and shows_greeting(tab)
 }
 
+test "wherever the playhead has got to, a click on or beside it pauses at that very bar" {
+  set_time_limit(120s)
+  tab = open_page()
+  for step in [0, 1, -1] {
+    for playing_for in [0s, 1s, 5s] {
+      wait(playing_for)
+      moment = step + (tab.value("Moment in the cycle").to_int() else panic("it's a number"))
+      click_bar(tab, moment)
+      expect tab.texts(css(".now")) == ["Moment {moment} of 127"] and tab.is_visible("Play")
+      tab.click("Play")
+    }
+  }
+}
+
 test "a line that's begun while the rings are still gliding belongs to the chosen moment" {
   tab = open_page()
   tab.type("Moment in the cycle", "80")
