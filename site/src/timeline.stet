@@ -43,12 +43,14 @@ pub view Timeline() {
       </span>
     }
     <Playhead/>
+    // A press on the bar that the slider is already at sends no input, but has to pause too.
     <input
       type="range"
       aria-label="Moment in the cycle"
       min="1"
       max={moment_count}
       value={clock.moment + 1}
+      on.pointerdown={if event.button == 0 { clock.go_to(clock.moment) }}
       on.input={if Moment.of(value - 1) is some(moment) { clock.go_to(moment) }}
     />
   </div>
