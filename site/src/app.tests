@@ -42,6 +42,13 @@ test "the page fits small screens, and the picture keeps its size as messages ar
   expect not tab.overflows_horizontally(css("html")) and stage.height > F64(height) / 2.0
 }
 
+test "the page fits a window that's both narrow and low" {
+  tab = open_page()
+  tab.resize(360, 400)
+  wait(400ms)
+  expect not tab.overflows_horizontally(css("html")) and tab.is_visible("Show “YOUR TURN”")
+}
+
 test "a drawing stays in its place on the rings when the window changes" {
   tab = open_page()
   draw_bar(tab, 150)
