@@ -1,5 +1,6 @@
 import test_tabs { css, open_blank_tab, wait }
-import ./visitor { draw_bar, is_seen_within, open_page, shows_bar, shows_greeting }
+import ./packing { old_link, unpack }
+import ./visitor { draw_bar, is_seen_within, open_page, open_still, shows_bar, shows_greeting }
 
 with test_tabs
 
@@ -47,6 +48,25 @@ test "the page fits a window that's both narrow and low" {
   tab.resize(360, 400)
   wait(400ms)
   expect not tab.overflows_horizontally(css("html")) and tab.is_visible("Show “YOUR TURN”")
+}
+
+// The sizes lie on both sides of each place where the style sheets change the layout.
+test "in a window of any shape, every control is in view, and there's room for two cards" {
+  set_time_limit(180s)
+  tab = open_still(unpack(old_link) else panic("the link was refused"))
+  for width in [320, 450, 575, 577, 703, 705, 959, 961] {
+    for height in [300, 495, 497, 900] {
+      tab.resize(width, height)
+      for box in tab.bounding_boxes(
+        css(".tools button, .play, .timeline, .shelf, .new, .words > *")
+      ) {
+        expect 0.0 <= box.x <= F64(width) - box.width and 0.0 <= box.y <= F64(height) - box.height
+      }
+
+      expect tab.bounding_box(css(".shelf")).width >= 110.0
+      expect tab.bounding_box(css(".stage")).height >= 100.0
+    }
+  }
 }
 
 test "a drawing stays in its place on the rings when the window changes" {
