@@ -54,7 +54,7 @@ dialog, .toast { background: #14162c }
 
 @media (max-width: 44rem) {
   main > header { gap: 0; padding: 0.9rem }
-  h1 { font-size: 0.85rem; white-space: nowrap }
+  h1 { font-size: min(0.85rem, 3.6vw); white-space: nowrap }
   .toasts { --toasts-inset: 4rem 0.9rem auto auto }
 }
 
@@ -62,7 +62,7 @@ dialog, .toast { background: #14162c }
   .stage { margin-top: 3.5rem }
 }
 
-@media (max-height: 31rem) {
+@media (max-height: 31rem) and (min-width: 35rem) {
   main > header { padding: 0.6rem 1rem }
   h1 { font-size: 0.85rem }
 }

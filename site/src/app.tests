@@ -54,7 +54,7 @@ test "the page fits a window that's both narrow and low" {
 test "in a window of any shape, every control is in view, and there's room for two cards" {
   set_time_limit(180s)
   tab = open_still(unpack(old_link) else panic("the link was refused"))
-  for width in [320, 450, 575, 577, 703, 705, 959, 961] {
+  for width in [320, 450, 559, 561, 703, 705, 959, 961] {
     for height in [300, 495, 497, 900] {
       tab.resize(width, height)
       for box in tab.bounding_boxes(

@@ -38,7 +38,7 @@
 }
 
 /* The shelf gets a row of its own. */
-@media (max-width: 60rem) and (min-height: 31rem) {
+@media (max-width: 60rem) and (min-height: 31rem), (max-width: 35rem) {
   .desk { display: grid; grid-template-columns: auto minmax(0, 1fr); height: auto }
   .desk > :global(.shelf) { grid-column: 1 / -1 }
   .words input { flex: 1; width: 0 }

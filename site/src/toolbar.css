@@ -5,13 +5,13 @@
 
 @media (max-width: 44rem) {
   .tools { gap: 0 }
-  .tools button { width: 2.35rem; min-width: 0; padding: 0 }
+  .tools button { width: min(2.35rem, 10.5vw); min-width: 0; padding: 0 }
   .share :global(svg) { margin: 0 }
   .share span { position: absolute; opacity: 0; font-size: 0 }
 }
 
-/* A low window has its empty sky beside the rings, and not above them. */
-@media (max-height: 31rem) {
+/* A low, wide window has its empty sky beside the rings, and not above them. */
+@media (max-height: 31rem) and (min-width: 35rem) {
   .tools { flex-wrap: wrap; justify-content: end; width: 6.5rem }
   .guest { width: 6.5rem }
 }
