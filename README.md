@@ -72,8 +72,6 @@ These are only tested:
   with the same pixels, and each of six messages rest in turn. Long visits of writing, erasing, undoing
   and reloading are compared with a plain model.
 
-No test reaches the dialog that shows a link when the browser won't copy it.
-
 ## What was decided
 
 - The lanes' true speeds are Kepler's, as seen from a moon just outside the rings. They round to 108

@@ -3,7 +3,9 @@ import widgets/tooltips
 import ./dock { Dock }
 import ./help { Help, press_key }
 import ./stage { Stage }
-import ./toolbar { Toolbar }
+import ./toolbar { BrowserCopier, Copier, Toolbar }
+
+with Copier = BrowserCopier {}
 
 view Page() {
   <main class="dark" on.keydown={press_key(event)}>

@@ -7,6 +7,19 @@ import ./keeping
 import ./packing { pack }
 import ./session
 
+// A test can't make its browser refuse a copy, so it replaces this port's provider.
+pub port Copier {
+  write(text: Str) within 1m -> copied | refused
+}
+
+pub data BrowserCopier {}
+
+pub BrowserCopier is Copier {
+  fn write(self, text: Str) -> Copier.write {
+    if await Clipboard.write(text) { :copied } else { :refused }
+  }
+}
+
 // A link that the browser wouldn't copy, and that's shown instead.
 var uncopied_link: Text? = none
 
@@ -14,7 +27,7 @@ action share() {
   skip if running
 
   link = keeping.link_to(pack(session.rings))
-  if await Clipboard.write(link) {
+  if await Copier.write(link) is :copied {
     toasts.show("Link copied. Whoever opens it will see these rings.", kind: :success)
   } else {
     @uncopied_link = link

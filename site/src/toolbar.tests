@@ -1,4 +1,5 @@
-import test_tabs { wait }
+import test_tabs { css, role, wait }
+import ./packing { old_link }
 import ./visitor { draw_bar, go_to_moment, open_page, shows_bar }
 
 with test_tabs
@@ -39,4 +40,22 @@ test "undo can't take back what another tab has written" {
   draw_bar(second, 100)
   wait(400ms)
   expect first.is_disabled("Undo")
+}
+
+type RefusingCopier {}
+
+RefusingCopier is Copier {
+  fn write(self, _text: Str) -> Copier.write { :refused }
+}
+
+test "a link that the browser won't copy is shown whole" with Copier = RefusingCopier {} {
+  tab = open_page(address: "/#rings={old_link}")
+  tab.click("Share")
+  field = "Copy this link to share your rings"
+  expect tab.value(field).ends_with("/#rings={old_link}") and tab.is_focused(field)
+  expect tab.copied() is none and tab.count(css(".toast")) == 0
+
+  tab.click(field)
+  tab.click("Done")
+  expect tab.count(role(:dialog)) == 0
 }
