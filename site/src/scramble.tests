@@ -1,5 +1,6 @@
-// Measures how much of a typed message's picture is left at the other moments. It compares the ink
+// Measures how much of a message's picture is left at the other moments. It compares the ink
 // with the words turned to every angle, since words that have gone round in one piece can be read.
+import ./ink { Line, Point }
 import ./lanes { lane_count }
 import ./lettering { letters, lines_for, most_letters }
 import ./orbit { Grain, Tick, angle_at, full_turn, moment_count, tick_of, ticks_per_moment }
@@ -40,12 +41,19 @@ fn likeness(a: Picture, b: Picture) -> Int {
   100 * both / (a.ink() + b.ink() - both)
 }
 
-fn expect_scrambled(words: Str, most_likeness: Int) {
-  grains = grains_for(words)
+// The likeness at the other moment where it's greatest.
+fn worst_likeness(grains: [Grain]) -> Int {
   home = picture_at(grains, 0)
+  var worst = 0
   for moment in 1..moment_count {
-    expect likeness(home, picture_at(grains, tick_of(moment))) <= most_likeness
+    worst = max(worst, likeness(home, picture_at(grains, tick_of(moment))))
   }
+
+  worst
+}
+
+fn expect_scrambled(words: Str, most_likeness: Int) {
+  expect worst_likeness(grains_for(words)) <= most_likeness
 }
 
 test "the measure knows words that can still be read, because they have only turned or leaned" {
@@ -89,4 +97,29 @@ test "any words with a letter in them lose over half of their picture" (
   rest =
     picks[..min(picks.size, most_letters - 1)].map(pick => "{letters[Int(pick) % letters.size]}")
   expect_scrambled("{letters[Int(first) % 26]}{rest.join("")}", 49)
+}
+
+// Goes round a circle's points, `stride` of them at a time.
+fn figure(x: F64, y: F64, radius: F64, corners: Size, stride: Int) -> List<Grain> {
+  points = List.filled_by(corners + 1, corner => {
+    angle = (360.0 * F64(corner * stride) / F64(corners)).to_radians()
+    Point.nearest(x + radius * angle.sin(), y - radius * angle.cos())
+  })
+
+  Line { points }.grains()
+}
+
+test "a triangle, a square, a star or a circle loses over half of its picture, anywhere" (
+  size: u8,
+  depth: u8,
+  bearing: u8,
+) {
+  set_time_limit(120s)
+  radius = F64(10 + size % 50)
+  distance = 170.0 + radius + (240.0 - 2.0 * radius) * F64(depth) / 255.0
+  angle = (360.0 * F64(bearing) / 256.0).to_radians()
+  for (corners, stride) in [(3, 1), (4, 1), (5, 2), (24, 1)] {
+    grains = figure(distance * angle.cos(), distance * angle.sin(), radius, corners, stride)
+    expect worst_likeness(grains) <= 49
+  }
 }
