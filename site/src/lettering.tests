@@ -1,4 +1,4 @@
-import ./rings { dust_per_message }
+import ./rings { Rings, dust_per_message }
 
 pub const letters: List<Char> = "ABCDEFGHIJKLMNOPQRSTUVWXYZ0123456789.,:!?'-+&♥ ".chars.list()
 
@@ -57,4 +57,14 @@ test "any words land on the rings, and have enough dust" (picks: List<u8>) {
   words = picks.map(pick => "{letters[Int(pick) % letters.size]}").join("")
   if words.is_blank() or words.char_count() > most_letters { return }
   expect_to_fit(words)
+}
+
+// `Rings.write` panics at a caption that's too long to save, or at a line with no points.
+test "the longest caption of each character can be written, however it's typed" {
+  for typed in letters.map(letter => "{letter}") + ["’", "<3", "❤\u{FE0F}"] {
+    if typed == " " { continue }
+    words = "  {typed.repeat(most_letters)}{" ".repeat(300)}"
+    var rings = Rings()
+    expect rings.write(0, lines_for(words), caption: tidy(words)) succeeds
+  }
 }
