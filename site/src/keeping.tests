@@ -61,6 +61,18 @@ test "rings that an earlier version saved can be added to, and stay erased" {
   expect tab.is_visible("Show “HELLO, EARTH”")
 }
 
+test "rings that an earlier version saved can be erased as the first change, and brought back" {
+  tab = open_page()
+  tab.store(:local, "rings", "\"{forged_spokes([(3, :ice)])}\"", is_heard: false)
+  tab.reload()
+  tab.click("Erase everything")
+  expect tab.count(css(".pin")) == 0
+  is_undone = each(true, false)
+  if is_undone { tab.click("Undo") }
+  tab.reload()
+  expect tab.is_visible("Show the ice blue drawing") == is_undone
+}
+
 // The first is what a later version of the format might hold.
 test "saved rings that can't be read are reported, and aren't lost to the next line" {
   set_time_limit(120s)
@@ -133,6 +145,16 @@ test "with the storage full, drawing still works" {
   draw_bar(tab, -100)
   draw_bar(tab, 100)
   expect shows_bar(tab, -100) and shows_bar(tab, 100)
+}
+
+test "with the storage full, a drawing outlasts a look at a link" {
+  tab = open_page()
+  tab.set_storage_full(true)
+  draw_bar(tab, 100)
+  expect tab.is_visible("Your changes couldn't be saved on this device.")
+  tab.visit("/#rings={old_link}")
+  tab.click("Go to my own")
+  expect gathers_bar(tab, 100)
 }
 
 test "a link with nothing left in it still opens the page" {
