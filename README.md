@@ -7,11 +7,24 @@ Write others at other moments, and the rings play them in turn, each hidden in t
 It's a web page in Stet, drawn on a 2D canvas. Stet's pages are experimental, and this one has been
 tried only in Chromium.
 
-    stet run --watch    # serves it at http://127.0.0.1:8080, with Node 22.15 or later
-    stet test           # runs the tests, of which the page's need Chromium
-    stet test --scripts # also runs test/crash.py, which needs Python 3.10
-    stet prove          # proves the claims
-    stet release        # writes the site to site/dist
+    stet run --watch     # serves it at http://127.0.0.1:8080, with Node 22.15 or later
+    stet test            # runs the tests, of which the page's need Chromium
+    stet test --scripts  # also runs test/crash.py, which needs Python 3.10 or later
+    stet prove           # proves the claims
+    stet release         # writes the site to site/dist
+
+## Questions for the owner
+
+- **Must every drawing be scrambled while another is clear?** One that follows a lane isn't. A circle
+  round the planet's outer rings keeps over 90% of its picture, and a dash there 70%. A lane moves in
+  one piece, so the alternative is to hide or blur such ink away from its moment.
+- **Is "most scattered" the total, or the worst case?** It's the total, so a large message can outweigh
+  a small one, and the suggestion is occasionally right beside a small drawing's own moment. The
+  alternative is the moment where the least scattered message does best.
+- **Should a reply to a link be saved on the device?** It's only in the address, and the page doesn't
+  say so. Somebody who closes the tab without sharing, and follows the first link again, won't see it.
+- **Should a keyboard be able to draw?** It can type a new message, and use every control. It can't
+  draw, add to a message, place its words, or make a letter that the alphabet lacks.
 
 ## Using it
 
@@ -53,7 +66,7 @@ The proofs stop at the functions that hold these rules. They take for granted th
 return: the one for a lane's exact speed, and the one for the dust in a piece of a line.
 
 One rule is checked as the page runs, at each write: that a caption is under 256 bytes and no line is
-empty, since those couldn't be saved.
+empty, since those couldn't be saved. The longest caption of each character is tested.
 
 These are only tested:
 
@@ -65,12 +78,14 @@ These are only tested:
 - **That typed words are scrambled at all 126 other moments.** The tests turn the words to the angle
   where they best match the dust, and measure how much of the two pictures overlaps. That's 100% for
   words that have only turned. It's at most 10% for some sample phrases, 15% for each letter and digit,
-  35% for the smallest lettering, and under half for generated words with a letter in them. That so
-  little overlap can't be read was judged by eye. Drawings aren't measured, and a dot, a dash or a
-  stroke along one lane does little more than move.
+  35% for the smallest lettering, and under half for generated words with a letter in them. It's
+  under half for triangles, squares, stars and circles that are 20 or more lanes across, too. That so
+  little overlap can't be read was judged by eye. A dot, a dash or a stroke along one lane does little
+  more than move.
 - All that the page shows and does. The tests read the canvas, and see a drawing scatter and come back
   with the same pixels, and each of six messages rest in turn. Long visits of writing, erasing, undoing
-  and reloading are compared with a plain model.
+  and reloading are compared with a plain model. The dialog for a link that won't copy is tested with
+  a stand-in for the clipboard.
 
 ## What was decided
 
@@ -90,6 +105,8 @@ These are only tested:
   stay blank until their messages have gathered.
 - A line is kept if the page is reloaded or another tab saves while it's being drawn. It's dropped
   only if a link is followed or left.
+- Rings that earlier versions saved are read from their old place until the visitor's next change.
+  After a rollback, the old page shows those, and not what was written since.
 - Saved rings that can't be read are reported, and their text stays in the browser's storage. The
   page has no way to get them back.
 - A link that repeats a tint or a moment, or lists its messages out of order, is refused as damaged.
