@@ -73,6 +73,7 @@ These are only tested:
 - That lines and typed words become the right grains.
 - That links which were sent earlier still give the same grains. One link with six messages is pinned,
   down to each grain, and is opened from the address and from the browser's storage.
+- That a card is hidden only on rings that came by link. Each page test checks that after every event.
 - That messages outlast a browser that's killed a few seconds after they're written (test/crash.py).
 - That a link which is cut short, or has its messages out of order, is refused.
 - **That typed words are scrambled at all 126 other moments.** The tests turn the words to the angle
