@@ -13,19 +13,6 @@ tried only in Chromium.
     stet prove           # proves the claims
     stet release         # writes the site to site/dist
 
-## Questions for the owner
-
-- **Must every drawing be scrambled while another is clear?** One that follows a lane isn't. A circle
-  round the planet's outer rings keeps over 90% of its picture, and a dash there 70%. A lane moves in
-  one piece, so the alternative is to hide or blur such ink away from its moment.
-- **Is "most scattered" the total, or the worst case?** It's the total, so a large message can outweigh
-  a small one, and the suggestion is occasionally right beside a small drawing's own moment. The
-  alternative is the moment where the least scattered message does best.
-- **Should a reply to a link be saved on the device?** It's only in the address, and the page doesn't
-  say so. Somebody who closes the tab without sharing, and follows the first link again, won't see it.
-- **Should a keyboard be able to draw?** It can type a new message, and use every control. It can't
-  draw, add to a message, place its words, or make a letter that the alphabet lacks.
-
 ## Using it
 
 - **Draw** on the rings, which stop under the pen, or **type** a message. Then press **Play**.
@@ -95,15 +82,27 @@ These are only tested:
 - The clock slows near a message and hurries between them, or each would be readable for an instant.
   A lone message takes about 20 seconds to come round.
 - Messages play in the order of their moments, which needn't be the order they were written in.
+- Ink that follows a lane needn't be scrambled, and isn't hidden or blurred. A lane moves in one piece,
+  so a circle round the outer rings keeps over 90% of its picture, and a dash there 70%.
+- "Most scattered" is the total over the messages. So a large message can outweigh a small one, and
+  the suggestion is occasionally right beside a small drawing's own moment.
+- Empty rings open with a greeting, which makes way when you write.
 - A line joins the message at the nearest moment, or starts one there. Typed words always start one.
 - The rings hold six messages of up to 10,000 grains. While a large message is scattered, only some of
   its grains are painted.
 - A phone looks from higher up than a wide screen, and can write where that has the globe in front.
   So the globe hides scattered dust, but a message shines through it as it gathers.
 - Typing takes 28 characters: A to Z, digits, a little punctuation, and `<3` for a heart.
-- Empty rings open with a greeting, which makes way when you write.
-- A reply to a link is kept in the address, so it never overwrites your own rings. A link's cards
-  stay blank until their messages have gathered.
+- A keyboard needn't draw. Typing is its way to write, and it must reach every control.
+- From 320 pixels wide upward, the whole timeline, its playhead and its legend are in view at every
+  moment, and the timeline keeps its place and width.
+- A reply to a link is kept in the address, and isn't saved on the device. Nothing that's done on a
+  link's rings changes your own.
+- A link's rings say "Not saved or sent. Share to keep it." just while they hold a message and differ
+  from the link that was last opened or shared in the tab. A reload counts as opening the link in the
+  address, and Share counts whether the link is copied or shown in the dialog. Your own rings never
+  say it. The notice covers no control, doesn't move the picture, and is announced by screen readers.
+- A link's cards stay blank until their messages have gathered.
 - A line is kept if the page is reloaded or another tab saves while it's being drawn. It's dropped
   only if a link is followed or left.
 - Rings that earlier versions saved are read from their old place until the visitor's next change.
