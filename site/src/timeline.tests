@@ -4,7 +4,8 @@ import ./packing { old_link, unpack }
 import ./rings { Rings }
 import ./scatter { plain_scatter }
 import ./visitor {
-  draw_bar, go_to_moment, is_seen_within, open_page, open_still, shows_bar, shows_greeting,
+  draw_bar, go_to_moment, is_seen_within, lies_within, open_page, open_still, shows_bar,
+  shows_greeting, type_words,
 }
 
 with test_tabs
@@ -135,4 +136,21 @@ test "one moment along, a message is scrambled and the moment is free" {
   tab.press("left")
   wait(1s)
   expect shows_bar(tab, 0)
+}
+
+// The legend's words can spill out of its own box, so each is measured too.
+const timeline_parts = ".timeline, .bars, .pin, .suggestion, .playhead, .legend, .legend span"
+
+test "on a small phone, the timeline and its legend stay in place and on the page" {
+  tab = open_page()
+  tab.resize(320, 640)
+  go_to_moment(tab, 13)
+  type_words(tab, "HI")
+  strip = tab.bounding_box(css(".timeline"))
+  for moment in [5, 50, 127] {
+    go_to_moment(tab, moment)
+    expect tab.bounding_box(css(".timeline")) == strip
+    expect tab.bounding_boxes(css(timeline_parts)).all(box => lies_within(box, 320, 640))
+    expect tab.texts(css(".legend span")) == ["Moment {moment} of 127", "✦ Most scattered at 101"]
+  }
 }

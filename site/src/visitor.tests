@@ -1,5 +1,5 @@
 // Helpers for the page tests, which work in the rings' own coordinates.
-import test_tabs { BrowserTab, css, open_blank_tab, wait }
+import test_tabs { BoundingBox, BrowserTab, css, open_blank_tab, wait }
 import ./camera { Camera }
 import ./ink { Line, line_through }
 import ./packing { pack }
@@ -87,4 +87,8 @@ pub fn shows_greeting(tab: BrowserTab) -> Bool {
 pub fn go_to_moment(tab: BrowserTab, moment: Int) {
   tab.type("Moment in the cycle", "{moment}")
   wait(3s)
+}
+
+pub fn lies_within(box: BoundingBox, width: Int, height: Int) -> Bool {
+  0.0 <= box.x <= F64(width) - box.width and 0.0 <= box.y <= F64(height) - box.height
 }
