@@ -1,5 +1,6 @@
 import test_tabs { BrowserTab, css, wait }
 import ./ink { line_through }
+import ./lettering { lines_for }
 import ./packing { old_link, unpack }
 import ./rings { Rings }
 import ./scatter { plain_scatter }
@@ -152,5 +153,57 @@ test "on a small phone, the timeline and its legend stay in place and on the pag
     expect tab.bounding_box(css(".timeline")) == strip
     expect tab.bounding_boxes(css(timeline_parts)).all(box => lies_within(box, 320, 640))
     expect tab.texts(css(".legend span")) == ["Moment {moment} of 127", "✦ Most scattered at 101"]
+  }
+}
+
+// Their suggestion has three digits, so the legend is as long as it gets.
+fn open_with_longest_legend() -> BrowserTab {
+  var rings = Rings()
+  rings.write(12, lines_for("HI"))
+  tab = open_still(rings)
+  expect tab.texts(css(".best")) == ["✦ Most scattered at 101"]
+  tab
+}
+
+fn expect_timeline_in_view(tab: BrowserTab, width: Int, height: Int) {
+  play = tab.bounding_box(css(".play"))
+  for box in tab.bounding_boxes(css(timeline_parts)) {
+    expect lies_within(box, width, height) and not box.overlaps(play)
+  }
+
+  expect not tab.overflows_horizontally(css("html, .legend, .legend span"))
+}
+
+// The widths lie on both sides of each place where the style sheets change the layout.
+test "in a window of any shape, the timeline is in view and keeps its place, whatever it shows" {
+  set_time_limit(180s)
+  tab = open_with_longest_legend()
+  height = each(300, 640)
+  for width in [320, 345, 383, 385, 559, 561, 703, 705, 767, 769, 959, 961] {
+    tab.resize(width, height)
+    places = tab.bounding_boxes(css(".timeline, .stage"))
+    for moment in [1, 50, 127] {
+      tab.type("Moment in the cycle", "{moment}")
+      expect tab.bounding_boxes(css(".timeline, .stage")) == places
+      expect_timeline_in_view(tab, width, height)
+    }
+
+    tab.click("Erase everything")
+    expect tab.bounding_boxes(css(".timeline, .stage")) == places
+    tab.click("Undo")
+  }
+}
+
+test "on a screen 320 pixels wide, every moment can be seen and chosen" {
+  set_time_limit(180s)
+  tab = open_with_longest_legend()
+  tab.resize(320, 640)
+  strip = tab.bounding_box(css(".timeline"))
+  for moment in 1..=127 {
+    click_bar(tab, moment)
+    expect tab.texts(css(".now")) == ["Moment {moment} of 127"]
+    expect moments_under(tab, ".playhead") == [moment]
+    expect tab.bounding_box(css(".timeline")) == strip
+    expect_timeline_in_view(tab, 320, 640)
   }
 }
