@@ -16,9 +16,9 @@
   text-align: center;
 }
 
-.transport { display: flex; align-items: center; gap: 1.25rem }
-.cycle { flex: 1; min-width: 0; display: grid; gap: 0.35rem }
-.play { width: 6.75rem; height: 2.75rem; border-radius: 2rem; font-size: 1rem }
+/* The window alone sets the timeline's width, or its bars would slide as the legend changed. */
+.transport { display: grid; grid-template-columns: auto minmax(0, 1fr); align-items: center; gap: 0.35rem 1.25rem }
+.play { grid-row: span 2; width: 6.75rem; height: 2.75rem; border-radius: 2rem; font-size: 1rem }
 
 .desk { display: flex; align-items: center; gap: 0.5rem; height: 2.75rem }
 .new, .words button, .words input { height: 2.5rem }
@@ -47,11 +47,17 @@
 @media (max-width: 44rem) {
   .dock { gap: 0.75rem; padding-inline: 0.9rem }
   .hint { height: 2.5rem; font-size: 1.05rem; text-wrap: balance }
-  .transport { gap: 0.75rem }
+  .transport { column-gap: 0.75rem }
   .play { width: 2.75rem; padding: 0 }
   .play :global(svg) { margin: 0 }
   .play span { position: absolute; opacity: 0; font-size: 0 }
   .new { padding-inline: 0.6rem }
+}
+
+/* The legend is too long to fit beside the Play button, so it runs under it. */
+@media (max-width: 24rem) {
+  .play { grid-row: auto }
+  .transport > :global(.legend) { grid-column: 1 / -1; gap: 0 }
 }
 
 /* A phone on its side needs all of its height for the picture. */

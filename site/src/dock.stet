@@ -11,7 +11,8 @@ pub view Dock() {
     <p class="hint" role="status">{hint()}</p>
     <div class="transport">
       <PlayButton/>
-      <div class="cycle"><Timeline/><Legend/></div>
+      <Timeline/>
+      <Legend/>
     </div>
     <div class="desk">
       <Shelf/>

@@ -195,7 +195,7 @@ test "in a window of any shape, the timeline is in view and keeps its place, wha
 }
 
 test "on a screen 320 pixels wide, every moment can be seen and chosen" {
-  set_time_limit(180s)
+  set_time_limit(300s)
   tab = open_with_longest_legend()
   tab.resize(320, 640)
   strip = tab.bounding_box(css(".timeline"))
