@@ -1,7 +1,9 @@
 import test_tabs { BrowserTab, css, wait }
 import ./packing { pack }
 import ./rings { Rings }
-import ./visitor { bar, camera_of, go_to_moment, has_ink, open_page, point_to, shows_bar }
+import ./visitor {
+  bar, camera_of, go_to_moment, has_ink, open_page, point_to, shows_bar, type_words,
+}
 
 with test_tabs
 
@@ -63,6 +65,54 @@ test "whatever interrupts a line, it's saved at its own moment, with whatever el
   tab.pointer_up()
   rings.write(59, [bar(100)])
   expect has_saved(tab, rings)
+}
+
+fn link_with_bar() -> Text {
+  var sent = Rings()
+  sent.write(5, [bar(-100)])
+  "/#rings={pack(sent)}"
+}
+
+test "a line that's half drawn on a link's rings doesn't follow the visitor Back to their own" {
+  tab = open_page()
+  type_words(tab, "MINE")
+  saved = tab.stored(:unsent, "rings")
+  tab.visit(link_with_bar())
+  begin_bar(tab, 100)
+  expect shows_bar(tab, 100)
+  tab.back()
+  tab.pointer_up()
+  expect tab.count(css(".pin")) == 1 and tab.is_visible("Show “MINE”")
+  expect tab.stored(:unsent, "rings") == saved
+
+  tab.reload()
+  expect tab.count(css(".pin")) == 1 and tab.is_visible("Show “MINE”")
+}
+
+type WayHome = back | button | damaged_link
+
+// The visitor's own rings are empty, or the very same as the link's. The pen is in mid-line, or is
+// down on the globe and hasn't reached the rings yet.
+test "however a link is left with the pen down, the rest of the stroke leaves own rings alone" {
+  set_time_limit(180s)
+  var own = Rings()
+  if each(false, true) { own.write(5, [bar(-100)]) }
+  tab = open_page()
+  tab.store(:unsent, "rings", "\"{pack(own)}\"")
+  tab.visit(link_with_bar())
+  point_to(tab, 0, 0)
+  tab.pointer_down()
+  if each(true, false) { point_to(tab, 0, 280) }
+
+  match each(WayHome.all) {
+    :back => tab.back()
+    :button => tab.press_in("Go to my own", "enter")
+    :damaged_link => tab.visit("/#rings=cut")
+  }
+
+  point_to(tab, 0, 340)
+  tab.pointer_up()
+  expect not tab.is_visible("Go to my own") and has_saved(tab, own) and tab.is_disabled("Undo")
 }
 
 fn put_finger(tab: BrowserTab, finger: Int, x: F64, y: F64) {
