@@ -1,11 +1,26 @@
 /* Every row has a fixed height, since the picture would shift under the pen if the dock grew. */
 .dock {
+  position: relative;
   display: grid;
   grid-template-columns: minmax(0, 1fr);
   gap: 0.5rem;
   width: min(100%, 72rem);
   margin-inline: auto;
   padding: 0 1.75rem 1rem;
+}
+
+/* It floats over the corner of the sky that has no controls or toasts, and a pen draws through it. */
+.unsent { position: absolute; bottom: calc(100% + 0.4rem); z-index: 1; padding-inline: inherit; pointer-events: none }
+.unsent p {
+  width: 7.65rem;
+  padding: 0.3rem 0.4rem;
+  border: 1px solid #ffd48966;
+  border-radius: var(--radius);
+  font-size: 0.8rem;
+  line-height: 1.25;
+  text-align: center;
+  color: #ffe3b0;
+  background: #2a2114;
 }
 
 .hint {

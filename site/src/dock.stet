@@ -8,6 +8,7 @@ import ./timeline { Legend, Timeline }
 
 pub view Dock() {
   <footer class="dock">
+    <UnsentNotice/>
     <p class="hint" role="status">{hint()}</p>
     <div class="transport">
       <PlayButton/>
@@ -22,6 +23,13 @@ pub view Dock() {
       <WordsForm/>
     </div>
   </footer>
+}
+
+// The outer element is always there, since a screen reader only announces changes inside one.
+view UnsentNotice() {
+  <div class="unsent" role="status">
+    if session.has_unsent_reply { <p>"Not saved or sent. Share to keep it."</p> }
+  </div>
 }
 
 // What to do next.

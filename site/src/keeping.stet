@@ -28,6 +28,9 @@ pub live is_guest = @linked is not none
 pub live kept: Text = @linked else @own.found else @earlier.value
 pub live has_unreadable_save = @own.is_unreadable or (@own.found is none and @earlier.is_unreadable)
 
+// Whether the visitor came to the link in the address, and `keep` hasn't written there since.
+pub live is_link_as_opened = @is_guest and router.arrival != :replaced
+
 pub fn keep(packed: Text) {
   if @is_guest { router.replace("#{link_prefix}{packed}") } else { @own.set(packed) }
 }

@@ -2,7 +2,8 @@ import test_tabs { BrowserTab, css, wait }
 import ./packing { pack }
 import ./rings { Rings }
 import ./visitor {
-  bar, camera_of, go_to_moment, has_ink, open_page, point_to, shows_bar, type_words,
+  address_of, bar, camera_of, go_to_moment, has_ink, open_page, point_to, rings_with_bar, shows_bar,
+  type_words,
 }
 
 with test_tabs
@@ -67,17 +68,11 @@ test "whatever interrupts a line, it's saved at its own moment, with whatever el
   expect has_saved(tab, rings)
 }
 
-fn link_with_bar() -> Text {
-  var sent = Rings()
-  sent.write(5, [bar(-100)])
-  "/#rings={pack(sent)}"
-}
-
 test "a line that's half drawn on a link's rings doesn't follow the visitor Back to their own" {
   tab = open_page()
   type_words(tab, "MINE")
   saved = tab.stored(:unsent, "rings")
-  tab.visit(link_with_bar())
+  tab.visit(address_of(rings_with_bar(-100)))
   begin_bar(tab, 100)
   expect shows_bar(tab, 100)
   tab.back()
@@ -95,11 +90,10 @@ type WayHome = back | button | damaged_link
 // down on the globe and hasn't reached the rings yet.
 test "however a link is left with the pen down, the rest of the stroke leaves own rings alone" {
   set_time_limit(180s)
-  var own = Rings()
-  if each(false, true) { own.write(5, [bar(-100)]) }
+  own = if each(false, true) { rings_with_bar(-100) } else { Rings() }
   tab = open_page()
   tab.store(:unsent, "rings", "\"{pack(own)}\"")
-  tab.visit(link_with_bar())
+  tab.visit(address_of(rings_with_bar(-100)))
   point_to(tab, 0, 0)
   tab.pointer_down()
   if each(true, false) { point_to(tab, 0, 280) }

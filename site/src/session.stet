@@ -29,6 +29,9 @@ var packed: Text? = none
 // Whether they were read from a link, which may hold the very same text as the visitor's own save.
 var came_by_link = false
 
+// The rings of the link that was last opened or shared in this tab.
+pub var last_link: Rings? = none
+
 // Its steps are packed too, which makes them far smaller than the grains would.
 var history = History<Text>.new(max_steps: 200)
 
@@ -38,6 +41,7 @@ pub live can_undo = @history.can_undo()
 pub live can_redo = @history.can_redo()
 pub live has_writing = not (@shows_samples or @stops.is_empty())
 pub live has_suggestion = @has_writing and not @rings.is_full()
+pub live has_unsent_reply = @came_by_link and @has_writing and @last_link != @rings
 
 // This runs as the page opens, when a link is followed, and when another tab saves.
 task read_kept_rings {
@@ -66,6 +70,7 @@ task report_unreadable_save {
 fn open(found: Rings) {
   @history.clear()
   @rings = found
+  @last_link = if keeping.is_guest { found } else { none }
   @sealed = if keeping.is_guest { found.moments() } else { [] }
 
   // If another tab has saved in the middle of a line, the line joins what it saved.
@@ -74,6 +79,15 @@ fn open(found: Rings) {
   if @shows_samples { @rings = samples() }
   clock.begin_with(@stops[0])
 }
+
+// Following the link that's already in the address gives nothing new to read, but still opens it.
+task note_reopened_link {
+  run while keeping.is_link_as_opened
+
+  @last_link = @rings
+}
+
+pub fn note_shared(take shared: Rings) { @last_link = shared }
 
 task unseal {
   run while clock.is_at_moment and @sealed.has(clock.moment)

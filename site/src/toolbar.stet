@@ -26,12 +26,16 @@ var uncopied_link: Text? = none
 action share() {
   skip if running
 
-  link = keeping.link_to(pack(session.rings))
+  (shared, link_before) = (session.rings, session.last_link)
+  link = keeping.link_to(pack(shared))
   if await Copier.write(link) is :copied {
     toasts.show("Link copied. Whoever opens it will see these rings.", kind: :success)
   } else {
     @uncopied_link = link
   }
+
+  // A link that was opened while the browser was copying is the later of the two.
+  if session.last_link == link_before { session.note_shared(shared) }
 }
 
 pub view Toolbar() {

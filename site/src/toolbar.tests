@@ -1,6 +1,8 @@
 import test_tabs { css, role, wait }
 import ./packing { old_link }
-import ./visitor { draw_bar, go_to_moment, open_page, shows_bar }
+import ./visitor {
+  draw_bar, go_to_moment, open_page, open_still, rings_with_bar, says_unsent, shows_bar,
+}
 
 with test_tabs
 
@@ -58,4 +60,15 @@ test "a link that the browser won't copy is shown whole" with Copier = RefusingC
   tab.click(field)
   tab.click("Done")
   expect tab.count(role(:dialog)) == 0
+}
+
+test "a link that's shown in the dialog counts as shared" with Copier = RefusingCopier {} {
+  tab = open_still(rings_with_bar(0))
+  draw_bar(tab, 100)
+  expect says_unsent(tab)
+  tab.click("Share")
+  tab.click("Done")
+  expect not says_unsent(tab)
+  tab.click("Undo")
+  expect says_unsent(tab)
 }

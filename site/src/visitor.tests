@@ -92,3 +92,16 @@ pub fn go_to_moment(tab: BrowserTab, moment: Int) {
 pub fn lies_within(box: BoundingBox, width: Int, height: Int) -> Bool {
   0.0 <= box.x <= F64(width) - box.width and 0.0 <= box.y <= F64(height) - box.height
 }
+
+pub const unsent_notice = "Not saved or sent. Share to keep it."
+
+pub fn says_unsent(tab: BrowserTab) -> Bool { tab.is_visible(unsent_notice) }
+
+// Rings that have one bar, at moment 6.
+pub fn rings_with_bar(x: Int) -> Rings {
+  var rings = Rings()
+  rings.write(5, [bar(x)]) catch _ { panic("the bar is on the rings") }
+  rings
+}
+
+pub fn address_of(rings: Rings) -> Text { "/#rings={pack(rings)}" }
