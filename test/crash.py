@@ -3,85 +3,14 @@
 
 A page test can't do this, since it has no way to kill its browser.
 """
-import functools
-import http.server
-import json
-import os
-import shutil
 import signal
-import subprocess
-import sys
 import tempfile
-import threading
 import time
 
-CARDS = "[...document.querySelectorAll('.show')].map(card => card.ariaLabel).sort()"
-
-# Chromium takes DevTools commands on descriptor 3, and answers on 4.
-WITH_PIPES = 'exec "$@" 3<&0 4>&1 </dev/null >/dev/null 2>&1'
-
-
-class Site(http.server.SimpleHTTPRequestHandler):
-    def log_message(self, *_):
-        pass
-
-
-class Browser:
-    """Opens the page in a Chromium of its own, which is killed at the end of the `with`."""
-
-    def __init__(self, profile, address):
-        chromium = os.environ.get("CHROME_PATH") or shutil.which("chromium")
-        flags = ["--headless", "--no-sandbox", "--disable-background-networking",
-                 "--force-prefers-reduced-motion", "--remote-debugging-pipe"]
-        self.process = subprocess.Popen(
-            ["sh", "-c", WITH_PIPES, "sh", chromium, *flags, f"--user-data-dir={profile}"],
-            stdin=subprocess.PIPE, stdout=subprocess.PIPE, start_new_session=True)
-        self.address, self.calls, self.tab = address, 0, {}
-
-    def __enter__(self):
-        target = self.call("Target.createTarget", url=self.address)["result"]
-        self.tab = self.call("Target.attachToTarget", flatten=True, **target)["result"]
-        return self
-
-    def __exit__(self, *_):
-        os.killpg(self.process.pid, signal.SIGKILL)
-        self.process.wait()
-
-    def call(self, method, **params):
-        self.calls += 1
-        command = {"id": self.calls, "method": method, "params": params, **self.tab}
-        self.process.stdin.write(json.dumps(command).encode() + b"\0")
-        self.process.stdin.flush()
-        while True:
-            message = bytearray()
-            while (byte := self.process.stdout.read(1)) != b"\0":
-                message += byte or sys.exit("Chromium has gone.")
-            if (reply := json.loads(message)).get("id") == self.calls:
-                return reply
-
-    def evaluate(self, code):
-        reply = self.call("Runtime.evaluate", expression=code, returnByValue=True)
-        return reply.get("result", {}).get("result", {}).get("value")
-
-    def wait_for(self, code, expected):
-        for _ in range(200):
-            if (found := self.evaluate(code)) == expected:
-                return
-            time.sleep(0.1)
-        sys.exit(f"Expected {expected}, but the page has {found}.")
-
-    def write(self, words):
-        self.evaluate("document.querySelector('.words input').focus()")
-        self.call("Input.insertText", text=words)
-        self.evaluate("document.querySelector('.words button').click()")
-        self.wait_for(f"{CARDS}.includes('Show “{words}”')", True)
-
+from support.browser import CARDS, Browser, serve_site
 
 signal.alarm(150)
-site = functools.partial(Site, directory=os.environ["SITE"])
-server = http.server.ThreadingHTTPServer(("127.0.0.1", 0), site)
-threading.Thread(target=server.serve_forever, daemon=True).start()
-page = f"http://127.0.0.1:{server.server_port}/"
+page = serve_site()
 
 with tempfile.TemporaryDirectory(ignore_cleanup_errors=True) as folder:
     with Browser(folder, page) as browser:
