@@ -1,12 +1,26 @@
 import random
 import test_tabs { BrowserTab, css, open_blank_tab, wait }
 import ./scatter { plain_scatter }
-import ./visitor { bar, draw_bar, go_to_moment, open_page, point_to, shows_bar }
+import ./visitor {
+  bar, draw_bar, go_to_moment, open_page, open_still, point_to, rings_with_bar, says_unsent,
+  shows_bar,
+}
 
 with test_tabs
 
 // What a visitor expects of the page, with a whole copy of the rings for each step of Undo.
-data Model { rings: Rings, now: Moment, past: List<Rings> = [], future: List<Rings> = [] }
+// `link` is the one that was last opened or shared, and is none on the visitor's own rings.
+data Model {
+  rings: Rings,
+  now: Moment,
+  past: List<Rings> = [],
+  future: List<Rings> = [],
+  link: Text? = none,
+}
+
+fn Model.is_unsent(self) -> Bool {
+  @link is some(link) and not @rings.messages.is_empty() and link != pack(@rings)
+}
 
 fn Model.change_to(edit self, take changed: Rings) {
   @past.push(replace(edit @rings, changed))
@@ -46,6 +60,7 @@ type Step =
   | undo
   | redo
   | reload
+  | share
 
 // Writing is the likeliest, so that the rings fill up.
 fn any_step(edit rng: random.Rng) -> Step {
@@ -102,11 +117,15 @@ fn take_step(tab: BrowserTab, edit model: Model, step: Step) {
       model.past.push(model.rings)
       model.return_to(later)
     }
+    :share => if not model.rings.messages.is_empty() {
+      tab.click("Share")
+      model.link = model.link.map(_ => pack(model.rings))
+    }
 
     // Empty rings would open with the greeting, which has tests of its own.
     :reload => if model.rings.moments().first() is some(first) {
       tab.reload()
-      model = Model { rings: model.rings, now: first }
+      model = Model { rings: model.rings, now: first, link: model.link.map(_ => pack(model.rings)) }
     }
   }
 }
@@ -129,10 +148,32 @@ test "after each step of a long visit, the page shows and saves what a plain mod
     expect tab.count(css(".shelf li")) == model.rings.messages.size
     expect tab.is_disabled("Undo") == model.past.is_empty()
     expect tab.is_disabled("Redo") == model.future.is_empty()
+    expect not says_unsent(tab)
     most_held = max(most_held, model.rings.messages.size)
   }
 
   expect most_held == 6
+}
+
+test "after each step of a long visit to a link, the notice is true and nothing is saved" {
+  set_time_limit(180s)
+  sent = rings_with_bar(0)
+  tab = open_still(sent)
+  own = "\"{pack(rings_with_bar(100))}\""
+  tab.store(:unsent, "rings", own)
+  var model = Model { rings: sent, now: 5, link: pack(sent) }, rng = random.new(each(1, 2))
+  var notice_changes = 0
+  for _ in 0..50 {
+    was_unsent = model.is_unsent()
+    take_step(tab, edit model, if rng.below(5) == 0 { :share } else { any_step(edit rng) })
+    expect says_unsent(tab) == model.is_unsent() and tab.address().ends_with(pack(model.rings))
+    expect tab.stored(:unsent, "rings") == own and tab.stored(:local, "rings") is none
+    if was_unsent != model.is_unsent() { notice_changes += 1 }
+  }
+
+  expect notice_changes >= 10
+  tab.press_in("Go to my own", "enter")
+  expect tab.stored(:unsent, "rings") == own and tab.count(css(".pin")) == 1
 }
 
 test "words that are typed while the rings play go to the suggested moment" {
