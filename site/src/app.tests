@@ -1,6 +1,9 @@
 import test_tabs { css, open_blank_tab, wait }
 import ./packing { old_link, unpack }
-import ./visitor { draw_bar, is_seen_within, open_page, open_still, shows_bar, shows_greeting }
+import ./visitor {
+  draw_bar, is_seen_within, open_page, open_still, rings_with_bar, shows_bar, shows_greeting,
+  type_words,
+}
 
 with test_tabs
 
@@ -67,6 +70,26 @@ test "in a window of any shape, every control is in view, and there's room for t
       expect tab.bounding_box(css(".stage")).height >= 100.0
     }
   }
+}
+
+test "the Tab key reaches every control" {
+  set_time_limit(120s)
+  tab = open_still(rings_with_bar(0))
+  (width, height) = each((320, 480), (1000, 700))
+  tab.resize(width, height)
+  for words in ["YES", "NO"] { type_words(tab, words) }
+  tab.click("Undo")
+  expect tab.count(css(":disabled")) == 0
+
+  var reached = Set<Text>()
+  tab.focus("Undo")
+  control_count = tab.count(css("button, input"))
+  for _ in 0..control_count {
+    reached.add(tab.name_of(css(":is(button, input):focus")))
+    tab.press("tab")
+  }
+
+  expect reached.size == control_count and reached.has("Go to my own")
 }
 
 test "a drawing stays in its place on the rings when the window changes" {
