@@ -9,7 +9,7 @@ tried only in Chromium.
 
     stet run --watch     # serves it at http://127.0.0.1:8080, with Node 22.15 or later
     stet test            # runs the tests, of which the page's need Chromium
-    stet test --scripts  # also runs test/crash.py, which needs Python 3.10 or later
+    stet test --scripts  # also runs the scripts in test/, which need Python 3.10 or later
     stet prove           # proves the claims
     stet release         # writes the site to site/dist
 
@@ -62,6 +62,13 @@ These are only tested:
   down to each grain, and is opened from the address and from the browser's storage.
 - That a card is hidden only on rings that came by link. Each page test checks that after every event.
 - That messages outlast a browser that's killed a few seconds after they're written (test/crash.py).
+- That nothing done on a link's rings changes your own, even if the link is left in mid-line.
+- That the notice about an unsent reply shows just when it should, even while the clipboard is slow
+  (test/slow_copy.py), and that it covers no control in windows from 320 by 256 upward. It's in a
+  status region, but no screen reader has been tried.
+- That the timeline is in view and keeps its place on both sides of each change of layout, and that
+  each of its 127 moments can be clicked at 320 pixels wide.
+- That the Tab key reaches every control.
 - That a link which is cut short, or has its messages out of order, is refused.
 - **That typed words are scrambled at all 126 other moments.** The tests turn the words to the angle
   where they best match the dust, and measure how much of the two pictures overlaps. That's 100% for
@@ -72,8 +79,8 @@ These are only tested:
   more than move.
 - All that the page shows and does. The tests read the canvas, and see a drawing scatter and come back
   with the same pixels, and each of six messages rest in turn. Long visits of writing, erasing, undoing
-  and reloading are compared with a plain model. The dialog for a link that won't copy is tested with
-  a stand-in for the clipboard.
+  and reloading, on your own rings and on a link's, are compared with a plain model. The dialog for a
+  link that won't copy is tested with a stand-in for the clipboard.
 
 ## What was decided
 
@@ -100,8 +107,9 @@ These are only tested:
   link's rings changes your own.
 - A link's rings say "Not saved or sent. Share to keep it." just while they hold a message and differ
   from the link that was last opened or shared in the tab. A reload counts as opening the link in the
-  address, and Share counts whether the link is copied or shown in the dialog. Your own rings never
-  say it. The notice covers no control, doesn't move the picture, and is announced by screen readers.
+  address, and so does coming to it by Back or Forward. Share counts once the link is copied or shown
+  in the dialog. Your own rings never say it. The notice covers no control, doesn't move the picture,
+  and is announced by screen readers.
 - A link's cards stay blank until their messages have gathered.
 - A line is kept if the page is reloaded or another tab saves while it's being drawn. It's dropped
   only if a link is followed or left.
