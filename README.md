@@ -18,7 +18,11 @@ tried only in Chromium.
 - **Draw** on the rings, which stop under the pen, or **type** a message. Then press **Play**.
 - **New message** stops where the others are most scattered. Or choose any of the cycle's 127 moments
   on the timeline, where a taller bar means more scattered dust.
-- The cards under the timeline go to a message or erase it. There's Undo, and `?` lists the keys.
+- The cards under the timeline go to a message. While you're paused on one, **Earlier** and **Later**
+  trade it with its neighbor, the field between them takes a moment for it, and you can erase it.
+- **Drag a pin** along the timeline to move its message, or onto another's moment to trade the two.
+- **Play as written** deals out the moments in use, the earliest to the message that was begun first.
+- There's Undo, and `?` lists the keys.
 - The browser keeps your rings. **Share** copies a link that holds them, and no server stores them.
 
 ## The rules that it keeps
@@ -89,6 +93,23 @@ These are only tested:
 - The clock slows near a message and hurries between them, or each would be readable for an instant.
   A lone message takes about 20 seconds to come round.
 - Messages play in the order of their moments, which needn't be the order they were written in.
+- A message keeps its place in the order of writing when it's moved or added to, and gets it back when
+  its erasure is undone. That order is saved and shared. Saves and links from before it was kept count
+  as written in their order of play.
+- Arranging changes only when messages gather. The rings then stop at once at the message that was
+  moved, or at the first after Play as written. It's one step for Undo, or none if nothing changed, and
+  on a link's rings it's a reply. The greeting can't be moved.
+- Undo and Redo of a move stop at the message that it stopped at, and so give no other away.
+- A pin is held by its head, since the bars under it still choose a moment. Where heads overlap, the
+  nearest is taken. Pressing one goes to its message, and a drag past either end stops at 1 or 127.
+- A drag is abandoned by Escape, a cancelled touch, following or leaving a link, another tab's save, or
+  any other change to the rings, such as Undo.
+- Earlier and Later don't wrap. The field takes a whole number from 1 to 127, on Enter or when it's
+  left, and refuses anything else with a reason.
+- From 320 pixels wide upward, all six cards are in view, and each picture is at least 36 pixels wide.
+  A message's controls have a place kept for them, so nothing moves when they come or go.
+- While a message is gathered, every other is as dim as far-off dust. That fades in and out over the
+  moment on each side of it.
 - Ink that follows a lane needn't be scrambled, and isn't hidden or blurred. A lane moves in one piece,
   so a circle round the outer rings keeps over 90% of its picture, and a dash there 70%.
 - "Most scattered" is the total over the messages. So a large message can outweigh a small one, and
@@ -110,7 +131,8 @@ These are only tested:
   address, and so does coming to it by Back or Forward. Share counts once the link is copied or shown
   in the dialog. Your own rings never say it. The notice covers no control, doesn't move the picture,
   and is announced by screen readers.
-- A link's cards stay blank until their messages have gathered.
+- A link's card stays blank until its own message has gathered, and is shown from then on, through any
+  move, Undo or Redo.
 - A line is kept if the page is reloaded or another tab saves while it's being drawn. It's dropped
   only if a link is followed or left.
 - Rings that earlier versions saved are read from their old place until the visitor's next change.
