@@ -76,7 +76,7 @@ test "rings that an earlier version saved can be erased as the first change, and
 // The first is what a later version of the format might hold.
 test "saved rings that can't be read are reported, and aren't lost to the next line" {
   set_time_limit(120s)
-  saved = each("\"Ag{old_link[2..]}\"", "\"{old_link[..100]}\"", "not JSON")
+  saved = each("\"Aw{old_link[2..]}\"", "\"{old_link[..100]}\"", "not JSON")
   area = each(TabStorageArea.unsent, TabStorageArea.local)
   tab = open_page()
   tab.store(area, "rings", saved, is_heard: false)

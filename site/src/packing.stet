@@ -8,17 +8,20 @@ import ./ink { Line, farthest }
 import ./reader { Entry, Reader, coordinate_span, is_entry_of }
 import ./rings { Message, Rings }
 
-const version: u8 = 1
+fn version_for(rings: Rings) -> u8 {
+  if rings.plays_as_written() { 1 } else { 2 }
+}
 
 pub fn pack(rings: Rings) -> Text {
   claim codec.from_base64_exact(result, codec.base64_url_safe) == some(rings_bytes(rings.messages))
   claim never panics
 
   proof every_message_fits(rings)
-  var bytes: List<u8> = [version, u8(rings.messages.size)]
+  var bytes: List<u8> = [version_for(rings), u8(rings.messages.size)]
   for index, message in rings.messages {
     invariant bytes
-      == [1, u8(rings.messages.size)] + rings.messages[..index].flat_map(message_bytes)
+      == [version_for(rings), u8(rings.messages.size)]
+        + rings.messages[..index].flat_map(message_bytes)
 
     put_message(edit bytes, message)
   }
@@ -56,8 +59,8 @@ fn put_line(edit bytes: List<u8>, line: Line) {
 }
 
 // It's none if the text was cut short, or holds more than the rings allow. A link can come from
-// anybody, so each message is written by the same rules as a visitor's, and has to have a tint of
-// its own and a later moment than the one before.
+// anybody, so each message is written by the same rules as a visitor's, and has to have a tint and
+// a moment of its own.
 pub fn unpack(text: Str) -> Rings? {
   spec decoded = codec.from_base64_exact(text, codec.base64_url_safe)
   claim never panics
@@ -73,7 +76,7 @@ pub fn unpack(text: Str) -> Rings? {
 
   bytes = try codec.from_base64_exact(text, codec.base64_url_safe)
   var reader = Reader { rest: bytes }
-  if reader.number(1) != Int(version) { return none }
+  version = try reader.number(1)
   var rings = Rings()
   count = try reader.number(1)
   prove every saved: Rings {
@@ -96,7 +99,7 @@ pub fn unpack(text: Str) -> Rings? {
     if not add_last(edit rings, entry) { return none }
   }
 
-  if reader.rest.is_empty() { rings } else { none }
+  if reader.rest.is_empty() and version == Int(version_for(rings)) { rings } else { none }
 }
 
 // Returns false if the page could never have written this message after the others.
@@ -111,10 +114,7 @@ fn add_last(edit rings: Rings, entry: Entry) -> Bool {
     }
   }
 
-  if rings.has_tint(entry.tint) or rings.messages.any(other => other.moment >= entry.moment) {
-    return false
-  }
-
+  if rings.has_tint(entry.tint) or rings.is_taken(entry.moment) { return false }
   rings.write(entry.moment, entry.lines, caption: entry.caption, tint: entry.tint) catch _ {
     return false
   }

@@ -16,6 +16,12 @@ test "the format is fixed" {
     == "0101" + "0902" + "03e299a5" + "0001" + "0002" + "7ff8c7" + "7ff98f"
 }
 
+test "rings that don't play as written are version 2, and list their messages as written" {
+  spoke_bytes = "00" + "0001" + "0002" + "7ff8c7" + "7ff98f"
+  expect codec.hex(bytes_of(rings_with_spokes([9, 3])))
+    == "0202" + "0900" + spoke_bytes + "0301" + spoke_bytes
+}
+
 // This has every tint, a dot, a repeated point, lines all round the planet and over both edges of
 // the rings, and the farthest coordinates.
 pub const old_link =
@@ -43,6 +49,28 @@ test "a link that was sent earlier gives the very same grains" {
   expect rings.messages[2].caption == "HI ♥" and pack(rings) == old_link
 }
 
+// WILL, YOU, MARRY and ME?, typed in that order before the order of writing was kept.
+pub const old_proposal =
+  "AQQAAARXSUxMAAQABXjY13npU3r4_XwJWn0Y5AACfqlefqjmAAOAOOeAOV-C6VwAA4R44YR5WYcZTxABA1lPVQAEAA"
+    + "N5mNp7ORx8yOQAAns5HHs5WAAZflkifmkQfokBfsj2fxjtf3jpf_jngHjpgNjtgSj2gWkBgYkQgZkigYk1gWlEgSlQ"
+    + "gNlYgHldf_lff3ldfxlYfslQfolEfmk1flkiAA-DKOSDKS-DKTyDSUeDiVCD2VWEOViEuViFOVWFqVCF-UiGKT-GST"
+    + "OGWSWGWNokAwNNRT8ABQAFedlTedjbfAk8fijmfileAASCaOV_uOd_uV-CaV0AAn-5I4HZIgAUg-kAg_j3hAjvhDjp"
+    + "hGjkhKjhhQjfhVjfhZjghcjkhfjphgjwhhj5hgj-hfkEhckJhZkPhVkVhQkbhQkqAAGFCVdZAgVNQVJSWQAJAAV02T"
+    + "d02L92-Sd5GNh5GVAAA3qpVnxI433pXgACezkrfVkwABB_aV9_aOeAiOeA-OeBaOqBuO6B6POCGPqCGQSCGQ2B6RSB"
+    + "uRuBaR-A-SKAiSN_aSMAAoCJI4IZXgAQg6lbg6jjhLjghTjfhajghfjjhijohkjvhlj4hkkBhikJhfkQhakVhTkZhL"
+    + "kcg6kfAAKEuRyGWVIAA4fo04mJBosYvwACiYkGiYlC"
+
+test "a link from before the order of writing was kept counts as written in its order of play" {
+  rings = unpack(old_proposal) else panic("the link was refused")
+  expect rings.messages.map(it => (it.moment, it.caption, digest(it.grains))) == [
+    (0, "WILL", "4e9fb8fa5cf61914"),
+    (16, "YOU", "b380aed8228bb3e0"),
+    (36, "ME?", "6481b4a9526cd6ee"),
+    (89, "MARRY", "03eb38e06c4693c8"),
+  ]
+  expect rings.plays_as_written() and pack(rings) == old_proposal
+}
+
 expect unpack(pack(Rings())) == Rings()
 expect unpack(pack(samples())) == samples()
 expect unpack("") is none
@@ -59,13 +87,13 @@ test "every grain and tint comes back" (strokes: List<(Moment, Point)>, erased: 
 }
 
 test "a text that's cut short anywhere is refused" {
-  text = pack(rings_with_spokes([3, 60]))
+  text = pack(rings_with_spokes(each([3, 60], [60, 3])))
   expect every size in 0..text.size { unpack(text[..size]) is none }
 }
 
 // Whatever is accepted is exactly what the page would have written for those rings.
 test "a text with any one byte changed is refused, or is the page's own form" {
-  whole = bytes_of(rings_with_spokes([3, 60]))
+  whole = bytes_of(rings_with_spokes(each([3, 60], [60, 3])))
   var accepted = 0
   for at in 0..whole.size {
     for byte in 0..256 {
@@ -81,14 +109,17 @@ test "a text with any one byte changed is refused, or is the page's own form" {
   expect accepted > whole.size
 }
 
-pub fn forged(messages: [Message]) -> Text {
+pub fn forged(messages: [Message], version: u8 = 1) -> Text {
   var bytes: List<u8> = [version, u8(messages.size)]
   for message in messages { put_message(edit bytes, message) }
   codec.base64_url(bytes)
 }
 
-pub fn forged_spokes(entries: [(Moment, Tint)]) -> Text {
-  forged(entries.map(((moment, tint)) => Message { moment, tint, lines: [spoke()] }))
+pub fn forged_spokes(entries: [(Moment, Tint)], version: u8 = 1) -> Text {
+  forged(
+    entries.map(((moment, tint)) => Message { moment, tint, lines: [spoke()] }),
+    version: version,
+  )
 }
 
 test "a forged link can't get round the limits" {
@@ -107,4 +138,11 @@ test "a forged link can't repeat a tint or a moment, or put its messages out of 
   expect unpack(forged_spokes([(3, :rose), (60, :gold), (3, :ice)])) is none
   expect unpack(forged_spokes([(3, :rose), (3, :rose)])) is none
   expect unpack(forged_spokes([(60, :rose), (3, :gold)])) is none
+}
+
+test "nor can one of version 2 repeat a tint or a moment, and no later version is read" {
+  expect unpack(forged_spokes([(60, :rose), (3, :gold), (90, :ice)], version: 2)) is not none
+  expect unpack(forged_spokes([(60, :rose), (3, :gold), (90, :rose)], version: 2)) is none
+  expect unpack(forged_spokes([(60, :rose), (3, :gold), (60, :ice)], version: 2)) is none
+  expect unpack(forged_spokes([(60, :rose), (3, :gold), (90, :ice)], version: 3)) is none
 }

@@ -15,10 +15,10 @@ pub table Tint | label: Str | color: Literal {
 pub const most_messages = 6
 pub const dust_per_message = 10_000
 
-// `caption` has its words, if they were typed.
+// Its tint stays with it wherever it's moved. `caption` has its words, if they were typed.
 pub data Message {
-  key moment: Moment,
-  tint: Tint,
+  moment: Moment,
+  key tint: Tint,
   caption: Text = "",
   lines: List<Line> = [],
   grains: List<Grain> = [],
@@ -27,13 +27,12 @@ pub data Message {
 
 pub type Refusal = too_many_messages | out_of_dust | off_the_rings
 
+// The messages are in the order that they were begun.
 pub type Rings { pub readonly messages: List<Message> }
   claim @messages.size <= 6
 
-  // The messages are in order of time, and no two share a moment.
-  claim every later in 0..@messages.size {
-    every earlier in 0..later { @messages[earlier].moment < @messages[later].moment }
-  }
+  // No two share a moment.
+  claim @messages.all_distinct(message => message.moment)
 
   // No two share a tint, which is how a visitor tells them apart.
   claim @messages.all_distinct(message => message.tint)
@@ -77,10 +76,37 @@ pub fn Rings.is_taken(self, moment: Moment) -> Bool {
 
 pub fn Rings.is_full(self) -> Bool { @messages.size == most_messages }
 
+// The moments that are in use, in order of time.
 pub fn Rings.moments(self) -> List<Moment> {
   claim every moment in 0..moment_count { result.has(moment) == @is_taken(moment) }
+  claim result.size == @messages.size
+  claim every later in 0..result.size {
+    every earlier in 0..later { result[earlier] < result[later] }
+  }
 
-  @messages.map(message => message.moment)
+  @messages.map(message => message.moment).sorted()
+}
+
+pub fn Rings.in_order_of_play(self) -> List<Message> {
+  claim is_permutation(result, @messages)
+  claim every later in 0..result.size {
+    every earlier in 0..later { result[earlier].moment < result[later].moment }
+  }
+
+  @messages.sorted_by(message => message.moment)
+}
+
+// Whether each message gathers before all those that were begun after it.
+pub spec fn are_in_order(messages: [Message]) -> Bool {
+  every later in 0..messages.size {
+    every earlier in 0..later { messages[earlier].moment < messages[later].moment }
+  }
+}
+
+pub fn Rings.plays_as_written(self) -> Bool {
+  claim result == are_in_order(@messages)
+
+  @messages.map(message => message.moment) == @moments()
 }
 
 // The earliest moment at which two sets of rings have different messages.
@@ -158,15 +184,18 @@ pub fn Rings.write(
   claim every other in old @messages { other.moment == moment or @messages.has(other) }
   claim every other in @messages { other.moment == moment or (old @messages).has(other) }
 
+  // Each keeps its place in the order of writing, and a new one comes last.
+  claim every place, other in old @messages { @messages[place].tint == other.tint }
+
   dust = lines.sum(line => line.dust())
   if @refusal_of(moment, dust) is some(refusal) { fail refusal }
   grains = lines.flat_map(line => line.grains())
   proof dust_covers_grains(lines)
   if grains.is_empty() { fail Refusal.off_the_rings }
 
-  place = @messages.find_where(message => message.moment >= moment) else @messages.size
+  place = @messages.find_where(message => message.moment == moment) else @messages.size
   if not @is_taken(moment) {
-    @messages.insert(place, Message { moment, tint: tint else @tint_at(moment), caption })
+    @messages.push(Message { moment, tint: tint else @tint_at(moment), caption })
   }
 
   edit message = @messages[place]

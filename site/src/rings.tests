@@ -9,13 +9,23 @@ pub fn rings_with_spokes(moments: [Moment]) -> Rings {
   rings
 }
 
-test "lines at one moment make one message, and messages are kept in order of time" {
+test "lines at one moment make one message, and messages play in order of time" {
   rings = rings_with_spokes([90, 10, 90, 40])
   expect rings.moments() == [10, 40, 90]
-  expect rings.messages.map(message => message.grains.size) == [336, 336, 672]
-  expect rings.messages.map(message => message.tint) == [Tint.ice, :rose, :gold]
+  expect rings.in_order_of_play().map(message => message.grains.size) == [336, 336, 672]
+  expect rings.in_order_of_play().map(message => message.tint) == [Tint.ice, :rose, :gold]
   expect rings.dust_left(90) == 10_000 - 672 and rings.dust_left(91) == 10_000
 }
+
+test "more ink keeps a message's place in the order of writing, and a new message comes last" {
+  var rings = rings_with_spokes([90, 10, 40, 90])
+  rings.erase(10)
+  rings.write(5, [spoke()])
+  expect rings.messages.map(it => (it.moment, it.tint)) == [(90, :gold), (40, :rose), (5, :ice)]
+}
+
+expect Rings().plays_as_written() and rings_with_spokes([3, 60, 3]).plays_as_written()
+expect not rings_with_spokes([3, 90, 60]).plays_as_written()
 
 test "an erased message gives up its moment and its tint" {
   var rings = rings_with_spokes([1, 2, 3])

@@ -36,6 +36,7 @@ pub var last_link: Rings? = none
 var history = History<Text>.new(max_steps: 200)
 
 pub live stops = @rings.moments()
+pub live playlist = @rings.in_order_of_play()
 pub live survey = scatter.survey(@rings)
 pub live can_undo = @history.can_undo()
 pub live can_redo = @history.can_redo()

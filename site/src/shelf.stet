@@ -11,7 +11,7 @@ const margin = 8
 
 pub view Shelf() {
   <ul class="shelf" aria-label="Messages" tabindex="-1">
-    for message in session.rings.messages { <Card message={message}/> }
+    for message in session.playlist { <Card message={message}/> }
   </ul>
 }
 

@@ -26,7 +26,7 @@ pub view Timeline() {
         <span style.height="{height.round_to(1)}%"></span>
       }
     </div>
-    for message in session.rings.messages {
+    for message in session.playlist {
       <span
         class="pin"
         style.left="{along(F64(message.moment))}%"
