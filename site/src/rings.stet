@@ -209,3 +209,59 @@ pub fn Rings.erase(edit self, moment: Moment) {
 
   @messages.retain(message => message.moment != moment)
 }
+
+// Where a message gathers once two moments have traded whatever they hold.
+pub fn after_trade(moment: Moment, from: Moment, to: Moment) -> Moment {
+  if moment == from { to } else if moment == to { from } else { moment }
+}
+
+// Whether these are the same messages, in the same order of writing, whenever they gather.
+spec fn differ_only_in_time(before: [Message], after: [Message]) -> Bool {
+  before.size == after.size and every place, message in before {
+    after[place] == Message { ..message, moment: after[place].moment }
+  }
+}
+
+// Moves the message at one moment to another. If that's taken, the two messages trade.
+pub fn Rings.move(edit self, from: Moment, to: Moment) {
+  claim differ_only_in_time(old @messages, @messages)
+  claim every place, message in old @messages {
+    (message.moment != from or @messages[place].moment == to)
+      and (message.moment != to or @messages[place].moment == from)
+  }
+
+  // A message that wasn't moved or traded keeps its own moment.
+  claim every place, message in old @messages {
+    message.moment == from or message.moment == to or @messages[place] == message
+  }
+
+  for edit message in @messages { message.moment = after_trade(message.moment, from, to) }
+}
+
+// Deals out the moments that are in use, the earliest to the message that was begun first.
+pub fn Rings.play_as_written(edit self) {
+  claim differ_only_in_time(old @messages, @messages) and are_in_order(@messages)
+  claim every moment in 0..moment_count { @is_taken(moment) == old @is_taken(moment) }
+
+  // It changes something just when the rings don't play as written already.
+  claim (self == old self) == old @plays_as_written()
+
+  moments = @moments()
+  for place in 0..moments.size { @messages[place].moment = moments[place] }
+}
+
+// The moment of the message that plays just before this one, unless this is the first.
+pub fn Rings.moment_before(self, moment: Moment) -> Moment? {
+  claim if result is some(found) { found < moment and @is_taken(found) }
+  claim every other in @messages { other.moment >= moment or other.moment <= (result else -1) }
+
+  @moments().last_where(other => other < moment)
+}
+
+// The moment of the message that plays just after this one, unless this is the last.
+pub fn Rings.moment_after(self, moment: Moment) -> Moment? {
+  claim if result is some(found) { found > moment and @is_taken(found) }
+  claim every other in @messages { other.moment <= moment or other.moment >= (result else 127) }
+
+  @moments().first_where(other => other > moment)
+}

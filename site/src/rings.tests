@@ -66,3 +66,27 @@ test "a line that misses the rings starts no message" {
 expect rings_with_spokes([1, 5]).first_difference(rings_with_spokes([1, 5])) is none
 expect rings_with_spokes([1, 5]).first_difference(rings_with_spokes([1, 5, 5])) == 5
 expect rings_with_spokes([9]).first_difference(rings_with_spokes([9, 3, 7])) == 3
+
+fn moments_as_written(rings: Rings) -> List<Moment> { rings.messages.map(it => it.moment) }
+
+test "a message moves to a free moment, and trades with one that's taken" {
+  var rings = rings_with_spokes([0, 16, 89, 36])
+  rings.move(36, 109)
+  expect moments_as_written(rings) == [0, 16, 89, 109]
+  rings.move(0, 89)
+  expect rings == rings_with_spokes([89, 16, 0, 109])
+  rings.move(16, 16)
+  expect rings == rings_with_spokes([89, 16, 0, 109])
+}
+
+test "playing as written deals out the same moments, and leaves each message as it was" {
+  var rings = rings_with_spokes([126, 0, 0, 40, 7])
+  rings.play_as_written()
+  expect rings == rings_with_spokes([0, 7, 7, 40, 126])
+}
+
+test "a message's neighbors are those in the order of play, and the ends don't wrap" {
+  rings = rings_with_spokes([126, 0, 40])
+  expect rings.moments().map(moment => rings.moment_before(moment)) == [none, 0, 40]
+  expect rings.moments().map(moment => rings.moment_after(moment)) == [40, 126, none]
+}
