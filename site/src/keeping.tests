@@ -1,6 +1,9 @@
 import test_tabs { BrowserTab, TabStorageArea, css, wait }
 import ./packing { forged_spokes, old_link }
-import ./visitor { draw_bar, go_to_moment, is_seen_within, open_page, shows_bar, shows_greeting }
+import ./rings { rings_with_spokes }
+import ./visitor {
+  draw_bar, go_to_moment, is_seen_within, open_page, open_still, shows_bar, shows_greeting,
+}
 
 with test_tabs
 
@@ -200,4 +203,30 @@ test "nobody is told to watch for a link's message that they've erased" {
   draw_bar(tab, 100)
   tab.click("Play")
   expect not tab.is_visible(written_to_you)
+}
+
+test "a hidden card is still hidden when its erasure is undone, and a shown one is still shown" {
+  tab = open_still(rings_with_spokes([20, 60, 100]))
+  tab.click("Erase everything")
+  tab.click("Undo")
+  expect tab.texts(css(".show")) == ["", "?", "?"]
+  tab.click("Show the hidden rose message")
+  tab.click("Redo")
+  tab.click("Undo")
+  expect tab.texts(css(".show")) == ["", "?", ""]
+}
+
+test "a reply that takes a hidden message's tint and moment doesn't give it away" {
+  tab = open_still(rings_with_spokes([20, 60]))
+  tab.click("Erase everything")
+  for moment in [5, 61] {
+    tab.type("Moment in the cycle", "{moment}")
+    draw_bar(tab, 100)
+  }
+
+  expect tab.is_visible("Show the ice blue drawing")
+  for _ in 0..3 { tab.click("Undo") }
+  expect tab.is_visible("Show the hidden ice blue message")
+  for _ in 0..3 { tab.click("Redo") }
+  expect tab.is_visible("Show the ice blue drawing")
 }

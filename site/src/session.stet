@@ -8,7 +8,7 @@ import ./lettering { lines_for, tidy }
 import ./orbit { Moment }
 import ./packing { pack, unpack }
 import ./pen
-import ./rings { Refusal, Rings }
+import ./rings { Refusal, Rings, Tint }
 import ./samples { samples }
 import ./scatter
 
@@ -18,10 +18,13 @@ pub var rings = Rings()
 pub var shows_samples = false
 
 // The messages in a link that haven't gathered yet. The shelf doesn't give them away.
-pub var sealed: List<Moment> = []
+pub var sealed: List<Tint> = []
+
+// Those that have gathered since the link was opened, which Undo and Redo don't hide again.
+var unsealed: List<Tint> = []
 
 // Only a message that's there, on rings that came by link, is ever hidden.
-tested claim @sealed.all(moment => keeping.is_guest and @rings.is_taken(moment))
+tested claim @sealed.all(tint => keeping.is_guest and @rings.has_tint(tint))
 
 // The text that the rings were last read from or kept as.
 var packed: Text? = none
@@ -32,8 +35,11 @@ var came_by_link = false
 // The rings of the link that was last opened or shared in this tab.
 pub var last_link: Rings? = none
 
-// Its steps are packed too, which makes them far smaller than the grains would.
-var history = History<Text>.new(max_steps: 200)
+// What Undo and Redo return to. It's packed too, and so far smaller than the grains. It has its own
+// `sealed`, since a new message may take the tint of a hidden one that was erased.
+data Version { packed: Text, sealed: List<Tint> }
+
+var history = History<Version>.new(max_steps: 200)
 
 pub live stops = @rings.moments()
 pub live playlist = @rings.in_order_of_play()
@@ -72,7 +78,8 @@ fn open(found: Rings) {
   @history.clear()
   @rings = found
   @last_link = if keeping.is_guest { found } else { none }
-  @sealed = if keeping.is_guest { found.moments() } else { [] }
+  @sealed = if keeping.is_guest { found.messages.map(it => it.tint) } else { [] }
+  @unsealed = []
 
   // If another tab has saved in the middle of a line, the line joins what it saved.
   pen.finish()
@@ -90,12 +97,15 @@ task note_reopened_link {
 
 pub fn note_shared(take shared: Rings) { @last_link = shared }
 
-task unseal {
-  run while clock.is_at_moment and @sealed.has(clock.moment)
-  restart on clock.moment
+live gathered: Tint? = if clock.is_at_moment { @rings.message_at(clock.moment)?.tint } else { none }
 
-  moment = clock.moment
-  @sealed.retain(other => other != moment)
+task unseal {
+  run while @sealed.any(tint => tint == @gathered)
+  restart on @gathered
+
+  tint = @gathered else return
+  @sealed.retain(other => other != tint)
+  @unsealed.push(tint)
 }
 
 pub fn dismiss_samples() {
@@ -157,12 +167,16 @@ pub fn clear() {
 
 // Follows each change to the rings, and makes it one step for Undo.
 fn commit() {
-  @history.record(@packed else panic("the rings are read as the page opens"))
+  @history.record(kept_version())
   keep_rings()
 }
 
+fn kept_version() -> Version {
+  Version { packed: @packed else panic("the rings are read as the page opens"), sealed: @sealed }
+}
+
 fn keep_rings() {
-  @sealed = @sealed.filter(moment => @rings.is_taken(moment))
+  @sealed = @sealed.filter(tint => @rings.has_tint(tint) and not @unsealed.has(tint))
   text = pack(@rings)
   @packed = text
   keeping.keep(text)
@@ -170,21 +184,22 @@ fn keep_rings() {
 
 pub fn undo() {
   pen.finish()
-  var text = pack(@rings)
-  if @history.undo(edit text) { restore(text) }
+  var version = kept_version()
+  if @history.undo(edit version) { restore(version) }
 }
 
 pub fn redo() {
   pen.finish()
-  var text = pack(@rings)
-  if @history.redo(edit text) { restore(text) }
+  var version = kept_version()
+  if @history.redo(edit version) { restore(version) }
 }
 
 // It goes to the message that changed, which would otherwise be dust among the others.
-fn restore(text: Str) {
-  restored = unpack(text) else panic("each step was packed, or has been read before")
+fn restore(version: Version) {
+  restored = unpack(version.packed) else panic("each step was packed, or has been read before")
   changed = @rings.first_difference(restored)
   @rings = restored
+  @sealed = version.sealed
   keep_rings()
   if changed is some(moment) { clock.go_to(moment) }
 }

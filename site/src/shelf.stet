@@ -16,7 +16,7 @@ pub view Shelf() {
 }
 
 view Card(message: Message) {
-  live is_sealed = session.sealed.has(message.moment)
+  live is_sealed = session.sealed.has(message.tint)
   live words = if @is_sealed {
     "the hidden {message.tint.label} message"
   } else if message.caption.is_empty() {
