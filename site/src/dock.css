@@ -35,11 +35,18 @@
 .transport { display: grid; grid-template-columns: auto minmax(0, 1fr); align-items: center; gap: 0.35rem 1.25rem }
 .play { grid-row: span 2; width: 6.75rem; height: 2.75rem; border-radius: 2rem; font-size: 1rem }
 
-.desk { display: flex; align-items: center; gap: 0.5rem; height: 2.75rem }
-.new, .words button, .words input { height: 2.5rem }
+.desk {
+  --row: 2.5rem;
+  display: grid;
+  grid-template: "shelf shelf shelf controls" var(--row) "order . new words" var(--row) / auto minmax(0, 1fr) auto min(16rem, 40%);
+  gap: 0.4rem 0.5rem;
+}
 
-.words { position: relative; display: flex; gap: 0.5rem }
-.words input { width: 11.5rem }
+.new { grid-area: new }
+.new, .words button, .words input { height: var(--row); min-height: 0 }
+
+.words { grid-area: words; position: relative; display: flex; gap: 0.5rem }
+.words input { flex: 1; width: 0 }
 .words p {
   position: absolute;
   inset: auto 0 calc(100% + 0.5rem) auto;
@@ -53,14 +60,16 @@
 }
 
 /* The shelf gets a row of its own. */
-@media (max-width: 60rem) and (min-height: 31rem), (max-width: 35rem) {
-  .desk { display: grid; grid-template-columns: auto minmax(0, 1fr); height: auto }
-  .desk > :global(.shelf) { grid-column: 1 / -1 }
-  .words input { flex: 1; width: 0 }
+@media (max-width: 35rem) {
+  .desk {
+    --row: 2.25rem;
+    grid-template: "shelf shelf shelf" var(--row) "controls controls order" var(--row) "new words words" var(--row) / auto minmax(0, 1fr) 30%;
+    gap: 0.25rem 0.4rem;
+  }
 }
 
 @media (max-width: 44rem) {
-  .dock { gap: 0.75rem; padding-inline: 0.9rem }
+  .dock { gap: 0.4rem; padding: 0 0.9rem 0.6rem }
   .hint { height: 2.5rem; font-size: 1.05rem; text-wrap: balance }
   .transport { column-gap: 0.75rem }
   .play { width: 2.75rem; padding: 0 }
@@ -79,4 +88,9 @@
 @media (max-height: 31rem) {
   .dock { gap: 0.2rem; padding-bottom: 0.3rem }
   .hint { display: none }
+  .desk { --row: 2.25rem; row-gap: 0.2rem }
+}
+
+@media (max-height: 22rem) {
+  .desk { --row: 2rem }
 }

@@ -1,5 +1,6 @@
 // The controls under the picture.
 import icons { Icon }
+import ./arrange { MessageControls }
 import ./clock
 import ./lettering { Unwritable, most_letters }
 import ./session
@@ -17,6 +18,7 @@ pub view Dock() {
     </div>
     <div class="desk">
       <Shelf/>
+      <MessageControls/>
       <button class="new" on.click={session.start_message()}>
         <Icon name={icons.pen_line}/>"New message"
       </button>

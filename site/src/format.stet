@@ -7,7 +7,9 @@ import ./rings { Message, are_in_order }
 // The first byte is the version, and the messages are in the order of writing. Version 1 lists them
 // in order of time too, and version 2 is for all other rings, so each has just one form.
 pub spec fn rings_bytes(messages: [Message]) -> List<u8> {
-  [if are_in_order(messages) { 1 } else { 2 }] + big_endian_bytes(messages.size, 1) + messages.flat_map(message_bytes)
+  [if are_in_order(messages) { 1 } else { 2 }]
+    + big_endian_bytes(messages.size, 1)
+    + messages.flat_map(message_bytes)
 }
 
 pub spec fn message_bytes(message: Message) -> List<u8> {

@@ -198,6 +198,7 @@ test "Redo can't carry a reply from a visitor's own link into their own rings" {
 test "nobody is told to watch for a link's message that they've erased" {
   tab = open_page(address: "/#rings={forged_spokes([(3, :ice), (60, :rose)])}")
   expect tab.is_visible(written_to_you)
+  tab.click("Show the hidden rose message")
   tab.click(each("Erase the hidden rose message", "Erase everything"))
   go_to_moment(tab, 4)
   draw_bar(tab, 100)

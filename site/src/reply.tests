@@ -37,8 +37,10 @@ test "the notice comes with a reply, and follows Undo, Redo and Share" {
 
 test "erasing one of a link's messages brings the notice, and erasing the last ends it" {
   tab = open_page(address: "/#rings={forged_spokes([(30, :ice), (60, :rose)])}")
+  tab.click("Show the hidden rose message")
   tab.click("Erase the hidden rose message")
   expect says_unsent(tab)
+  tab.click(css(".show"))
   tab.click(css(".erase"))
   expect not says_unsent(tab)
 }

@@ -97,8 +97,9 @@ fn take_step(tab: BrowserTab, edit model: Model, step: Step) {
       if model.rings.messages.size < 6 { model.now = model.most_scattered() }
     }
     :erase(place) => if model.rings.moments().get(place) is some(moment) {
-      tab.focus(css(".shelf li:nth-child({place + 1}) .erase"))
-      tab.press("enter")
+      tab.press_in(css(".shelf li:nth-child({place + 1}) .show"), "enter")
+      tab.press_in(css(".erase"), "enter")
+      model.now = moment
       var changed = model.rings
       changed.erase(moment)
       model.change_to(changed)

@@ -1,5 +1,4 @@
 // The messages in the order that they play, each with a small picture of itself.
-import icons { Icon }
 import ./clock
 import ./ink { Line }
 import ./rings { Message }
@@ -15,35 +14,26 @@ pub view Shelf() {
   </ul>
 }
 
-view Card(message: Message) {
-  live is_sealed = session.sealed.has(message.tint)
-  live words = if @is_sealed {
-    "the hidden {message.tint.label} message"
-  } else if message.caption.is_empty() {
+// What to call a message, without giving away one that's hidden.
+pub fn describe(message: Message) -> Text {
+  if session.sealed.has(message.tint) { return "the hidden {message.tint.label} message" }
+  if message.caption.is_empty() {
     "the {message.tint.label} drawing"
   } else {
     "“{message.caption}”"
   }
+}
 
+view Card(message: Message) {
   <li style.color={message.tint.color} class.current={clock.moment == message.moment}>
     <button
       class="plain show"
-      aria-label="Show {@words}"
+      aria-label="Show {describe(message)}"
       data-tip="Gathers at moment {message.moment + 1}"
       on.click={clock.go_to(message.moment)}
     >
-      if @is_sealed { "?" } else { <Sketch lines={message.lines}/> }
+      if session.sealed.has(message.tint) { "?" } else { <Sketch lines={message.lines}/> }
     </button>
-    if not session.shows_samples {
-      <button
-        class="plain erase"
-        aria-label="Erase {@words}"
-        data-tip="Erase"
-        on.click={session.erase(message.moment)}
-      >
-        <Icon name={icons.x}/>
-      </button>
-    }
   </li>
 }
 

@@ -1,6 +1,9 @@
 import test_tabs { BrowserTab, css, wait }
 import ./ink { line_through }
-import ./visitor { draw_bar, go_to_moment, open_page, shows_bar, type_words }
+import ./packing { old_link, unpack }
+import ./visitor {
+  draw_bar, go_to_moment, lies_within, open_page, open_still, shows_bar, type_words,
+}
 
 with test_tabs
 
@@ -59,7 +62,23 @@ test "full rings refuse a seventh message, however it's begun, until one is eras
   expect tab.count(refusal) == 1 and cards(tab).size == 6 and not shows_bar(tab, 0)
   expect tab.is_visible("The rings are full. Erase a message to write another.")
 
+  tab.click("Show “3”")
   tab.click("Erase “3”")
   draw_bar(tab, 0)
   expect shows_bar(tab, 0) and cards(tab).has("Show the rose drawing")
+}
+
+// The sizes lie on both sides of each place where the style sheets change the layout.
+test "in a window of any shape, all six cards are in view, with 36 pixels for each picture" {
+  set_time_limit(180s)
+  tab = open_still(unpack(old_link) else panic("the link was refused"))
+  for place in 1..=6 { tab.click(css(".shelf li:nth-child({place}) .show")) }
+  for width in [320, 383, 385, 559, 561, 703, 705, 844, 959, 961] {
+    for height in [300, 390, 495, 497] {
+      tab.resize(width, height)
+      pictures = tab.bounding_boxes(css(".show svg"))
+      expect pictures.size == 6 and not tab.overflows_horizontally(css("html, .shelf"))
+      expect pictures.all(box => box.width >= 36.0 and lies_within(box, width, height))
+    }
+  }
 }

@@ -26,7 +26,14 @@ test "undoing an erasure brings the message back, shows it and saves it" {
   go_to_moment(tab, 20)
   draw_bar(tab, 0)
   go_to_moment(tab, 25)
-  tab.click(each("Erase everything", "Erase the gold drawing"))
+  if each(true, false) {
+    tab.click("Erase everything")
+  } else {
+    tab.click("Show the gold drawing")
+    tab.click("Erase the gold drawing")
+    go_to_moment(tab, 25)
+  }
+
   expect tab.is_visible("The rings are yours. Draw across them, or type a few words.")
   tab.click("Undo")
   wait(2s)
