@@ -1,8 +1,8 @@
 import test_tabs { css, open_blank_tab, wait }
 import ./packing { old_link, unpack }
 import ./visitor {
-  draw_bar, is_seen_within, open_page, open_still, rings_with_bar, shows_bar, shows_greeting,
-  type_words,
+  draw_bar, go_to_moment, is_seen_within, open_page, open_still, rings_with_bar, shows_bar,
+  shows_greeting, type_words,
 }
 
 with test_tabs
@@ -61,7 +61,7 @@ test "in a window of any shape, every control is in view, and there's room for t
     for height in [300, 495, 497, 900] {
       tab.resize(width, height)
       for box in tab.bounding_boxes(
-        css(".tools button, .play, .timeline, .shelf, .new, .words > *")
+        css(".tools button, .play, .timeline, .shelf, .controls > *, .new, .words > *")
       ) {
         expect 0.0 <= box.x <= F64(width) - box.width and 0.0 <= box.y <= F64(height) - box.height
       }
@@ -77,8 +77,13 @@ test "the Tab key reaches every control" {
   tab = open_still(rings_with_bar(0))
   (width, height) = each((320, 480), (1000, 700))
   tab.resize(width, height)
-  for words in ["YES", "NO"] { type_words(tab, words) }
+  for (moment, words) in [(100, "YES"), (50, "NO"), (70, "SO")] {
+    go_to_moment(tab, moment)
+    type_words(tab, words)
+  }
+
   tab.click("Undo")
+  tab.click("Show “NO”")
   expect tab.count(css(":disabled")) == 0
 
   var reached = Set<Text>()

@@ -1,5 +1,14 @@
-.controls { grid-area: controls; display: flex; justify-content: end; gap: 0.2rem; outline: 0 }
+.controls { grid-area: controls; position: relative; display: flex; gap: min(0.4rem, 0.7vw); min-width: 0; outline: 0 }
 
-button { height: var(--row); min-height: 0 }
-.erase { flex: none; width: 2rem; padding: 0 }
+button, input { height: var(--row); min-height: 0; min-width: 0; padding: 0 }
+button { flex: 1 1 auto }
+form { flex: 0 0 2.6rem; display: block }
+input { width: 100%; text-align: center; font-variant-numeric: tabular-nums }
+
+.erase { flex: none; width: 2rem }
 .erase :global(svg) { margin: 0 }
+
+@media (max-width: 35rem) {
+  button { font-size: 0.8rem }
+  .complaint { inset-inline: 0 auto }
+}

@@ -1,14 +1,21 @@
-// The controls for the message that the rings are paused on.
+// The controls for the message that the rings are paused on. People count moments from 1.
 import icons { Icon }
 import ./clock
+import ./keeping
+import ./orbit { Moment, moment_count }
+import ./pen
+import ./rings { Message }
 import ./session
 import ./shelf { describe }
 
 // The outer element is always there, to keep their place, and the focus when they go.
 pub view MessageControls() {
-  <div class="controls" tabindex="-1">
+  <div id="message-controls" class="controls" tabindex="-1">
     if clock.is_playing or session.shows_samples { return }
     message = session.rings.message_at(clock.moment) else return
+    <TradeButton from={message.moment} way={:earlier}/>
+    <MomentField message={message}/>
+    <TradeButton from={message.moment} way={:later}/>
     <button
       class="erase"
       aria-label="Erase {describe(message)}"
@@ -18,4 +25,83 @@ pub view MessageControls() {
       <Icon name={icons.eraser}/>
     </button>
   </div>
+}
+
+table Way | label: Str {
+  earlier | "Earlier"
+  later   | "Later"
+}
+
+fn neighbor_of(moment: Moment, way: Way) -> Moment? {
+  match way {
+    :earlier => session.rings.moment_before(moment)
+    :later => session.rings.moment_after(moment)
+  }
+}
+
+view TradeButton(from: Moment, way: Way) {
+  fn trade() {
+    to = neighbor_of(from, way) else return
+    session.move(from, to)
+
+    // A disabled button loses the focus, and one Space too many would then start the rings.
+    if neighbor_of(to, way) is none { Window.focus("message-controls") }
+  }
+
+  <button disabled={neighbor_of(from, way) is none} on.click={trade()}>{way.label}</button>
+}
+
+fn parse_moment(typed: Str) -> Moment? {
+  number = try typed.trim().to_int()
+  if 1 <= number <= moment_count { number - 1 } else { none }
+}
+
+view MomentField(message: Message) {
+  var draft: Text? = none
+
+  // It lasts as long as the complaint is shown, which covers some of the controls.
+  action complain() {
+    restart if running
+
+    await sleep(6s)
+    @draft = none
+  }
+
+  fn edit_draft(take typed: Text?) {
+    complain.stop()
+    @draft = typed
+  }
+
+  fn submit() {
+    to = parse_moment(@draft else return) else return complain()
+    edit_draft(none)
+    session.move(message.moment, to)
+  }
+
+  // What was typed for one message is never given to another, even its twin on other rings.
+  task forget_draft {
+    restart on message.tint, session.rings, keeping.is_guest
+
+    edit_draft(none)
+  }
+
+  // A phone's number pad may have no Enter, so leaving the field counts too, unless that would cut
+  // short the line that took the focus from it.
+  <form on.submit={submit()}>
+    <input
+      aria-label="Moment of this message"
+      aria-invalid={complain.running}
+      data-tip="Gathers at this moment"
+      inputmode="numeric"
+      autocomplete="off"
+      style.color={message.tint.color}
+      value={@draft else "{message.moment + 1}"}
+      on.input={edit_draft(value)}
+      on.change={if pen.wet_ink is none { submit() } else { edit_draft(none) }}
+      on.keydown.escape={edit_draft(none)}
+    />
+    if complain.running {
+      <p class="complaint" role="alert">"A moment is a whole number from 1 to {moment_count}."</p>
+    }
+  </form>
 }

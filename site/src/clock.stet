@@ -40,6 +40,12 @@ pub fn go_to(target: Moment) {
   if prefers_stillness() { @player = Player.held_at(target) } else { @player.mode = :held(target) }
 }
 
+// Stops at once, since a glide would scatter a message that has only been given another moment.
+pub fn jump_to(target: Moment) {
+  pen.finish()
+  @player = Player.held_at(target)
+}
+
 pub fn play_or_pause() {
   pen.finish()
   if @is_playing { go_to(@moment) } else { @player.mode = :running }

@@ -47,17 +47,6 @@
 
 .words { grid-area: words; position: relative; display: flex; gap: 0.5rem }
 .words input { flex: 1; width: 0 }
-.words p {
-  position: absolute;
-  inset: auto 0 calc(100% + 0.5rem) auto;
-  width: max-content;
-  max-width: 90vw;
-  padding: 0.5rem 0.75rem;
-  border: 1px solid #ff9fbd66;
-  border-radius: var(--radius);
-  color: #ffd0de;
-  background: #2a1424;
-}
 
 /* The shelf gets a row of its own. */
 @media (max-width: 35rem) {

@@ -113,6 +113,6 @@ view WordsForm() {
       value={edit @typed}
     />
     <button>"Write"</button>
-    if @problem is some(problem) { <p role="alert">{explain(problem)}</p> }
+    if @problem is some(problem) { <p class="complaint" role="alert">{explain(problem)}</p> }
   </form>
 }

@@ -37,7 +37,10 @@ pub var last_link: Rings? = none
 
 // What Undo and Redo return to. It's packed too, and so far smaller than the grains. It has its own
 // `sealed`, since a new message may take the tint of a hidden one that was erased.
-data Version { packed: Text, sealed: List<Tint> }
+data Version { packed: Text, sealed: List<Tint>, moved: Tint? }
+
+// If these rings came about by a move, the message that it stopped at.
+var moved: Tint? = none
 
 var history = History<Version>.new(max_steps: 200)
 
@@ -76,6 +79,7 @@ task report_unreadable_save {
 
 fn open(found: Rings) {
   @history.clear()
+  @moved = none
   @rings = found
   @last_link = if keeping.is_guest { found } else { none }
   @sealed = if keeping.is_guest { found.messages.map(it => it.tint) } else { [] }
@@ -165,14 +169,31 @@ pub fn clear() {
   commit()
 }
 
+// Moves a message to another moment, or trades it with the one that's there.
+pub fn move(from: Moment, to: Moment) {
+  pen.finish()
+  if @shows_samples or not @rings.is_taken(from) { return }
+  if to != from {
+    @rings.move(from, to)
+    commit(moved: @rings.tint_at(to))
+  }
+
+  clock.jump_to(to)
+}
+
 // Follows each change to the rings, and makes it one step for Undo.
-fn commit() {
+fn commit(moved: Tint? = none) {
   @history.record(kept_version())
+  @moved = moved
   keep_rings()
 }
 
 fn kept_version() -> Version {
-  Version { packed: @packed else panic("the rings are read as the page opens"), sealed: @sealed }
+  Version {
+    packed: @packed else panic("the rings are read as the page opens"),
+    sealed: @sealed,
+    moved: @moved,
+  }
 }
 
 fn keep_rings() {
@@ -185,21 +206,27 @@ fn keep_rings() {
 pub fn undo() {
   pen.finish()
   var version = kept_version()
-  if @history.undo(edit version) { restore(version) }
+  if @history.undo(edit version) { restore(version, @moved) }
 }
 
 pub fn redo() {
   pen.finish()
   var version = kept_version()
-  if @history.redo(edit version) { restore(version) }
+  if @history.redo(edit version) { restore(version, version.moved) }
 }
 
-// It goes to the message that changed, which would otherwise be dust among the others.
-fn restore(version: Version) {
+// It goes to the message that changed, which would otherwise be dust among the others. After a move
+// that's the one that was `followed`, since the one that it traded with may still be hidden.
+fn restore(version: Version, followed: Tint?) {
   restored = unpack(version.packed) else panic("each step was packed, or has been read before")
   changed = @rings.first_difference(restored)
   @rings = restored
   @sealed = version.sealed
+  @moved = version.moved
   keep_rings()
-  if changed is some(moment) { clock.go_to(moment) }
+  if @rings.messages.first_where(message => message.tint == followed) is some(message) {
+    clock.jump_to(message.moment)
+  } else if changed is some(moment) {
+    clock.go_to(moment)
+  }
 }

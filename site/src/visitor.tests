@@ -105,3 +105,49 @@ pub fn rings_with_bar(x: Int) -> Rings {
 }
 
 pub fn address_of(rings: Rings) -> Text { "/#rings={pack(rings)}" }
+
+// Types WILL, YOU, MARRY and ME? on a new page, and is left paused on ME?.
+pub fn open_with_the_four() -> BrowserTab {
+  tab = open_page()
+  for words in ["WILL", "YOU", "MARRY", "ME?"] {
+    tab.type("Words to write", words)
+    tab.click("Write")
+  }
+
+  expect order_of_play(tab) == the_four and suggests(tab, 55)
+  tab
+}
+
+pub const the_four = "“WILL” 1, “YOU” 17, “ME?” 37, “MARRY” 90"
+
+// What each card is called, and the moment that it gives.
+pub fn order_of_play(tab: BrowserTab) -> Text {
+  List
+    .filled_by(tab.count(css(".shelf li")), place => {
+      card = css(".shelf li:nth-child({place + 1}) .show")
+      "{tab.name_of(card)} {tab.attribute(card, "data-tip") else ""}"
+    })
+    .join(", ")
+    .replace("Show ", "")
+    .replace("Gathers at moment ", "")
+}
+
+pub fn suggests(tab: BrowserTab, moment: Int) -> Bool {
+  tab.texts(css(".best")) == ["✦ Most scattered at {moment}"]
+}
+
+// The playhead has to be there already, and not on its way.
+pub fn is_stopped_at(tab: BrowserTab, moment: Int) -> Bool {
+  (strip, head) = (tab.bounding_box(css(".bars")), tab.bounding_box(css(".playhead")))
+  along = (head.x + head.width / 2.0 - strip.x) / strip.width * 127.0
+  tab.is_visible("Play")
+    and tab.value("Moment in the cycle") == "{moment}"
+    and (along + 0.5 - F64(moment)).abs() < 0.1
+}
+
+pub const moment_field = "Moment of this message"
+
+pub fn move_by_field(tab: BrowserTab, typed: Str) {
+  tab.type(moment_field, typed)
+  tab.press("enter")
+}
