@@ -61,7 +61,7 @@ test "in a window of any shape, every control is in view, and there's room for t
     for height in [300, 495, 497, 900] {
       tab.resize(width, height)
       for box in tab.bounding_boxes(
-        css(".tools button, .play, .timeline, .shelf, .controls > *, .new, .words > *")
+        css(".tools button, .play, .timeline, .shelf, .controls > *, .order, .new, .words > *")
       ) {
         expect 0.0 <= box.x <= F64(width) - box.width and 0.0 <= box.y <= F64(height) - box.height
       }

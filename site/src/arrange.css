@@ -5,10 +5,12 @@ button { flex: 1 1 auto }
 form { flex: 0 0 2.6rem; display: block }
 input { width: 100%; text-align: center; font-variant-numeric: tabular-nums }
 
+.order { grid-area: order; padding-inline: 0.75rem; line-height: 1; white-space: normal }
 .erase { flex: none; width: 2rem }
 .erase :global(svg) { margin: 0 }
 
 @media (max-width: 35rem) {
   button { font-size: 0.8rem }
+  .order { padding-inline: 0.2rem }
   .complaint { inset-inline: 0 auto }
 }

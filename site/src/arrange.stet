@@ -1,4 +1,4 @@
-// The controls for the message that the rings are paused on. People count moments from 1.
+// The controls that change when messages gather. People count moments from 1.
 import icons { Icon }
 import ./clock
 import ./keeping
@@ -8,7 +8,20 @@ import ./rings { Message }
 import ./session
 import ./shelf { describe }
 
-// The outer element is always there, to keep their place, and the focus when they go.
+pub view PlayAsWritten() {
+  fn press() {
+    session.play_as_written()
+    Window.focus("message-controls")
+  }
+
+  <button class="order" disabled={session.rings.plays_as_written()} on.click={press()}>
+    "Play as written"
+  </button>
+}
+
+// These are for the message that the rings are paused on. The outer element is always there, to
+// keep their place. It takes the focus from a button that goes or is disabled, since with nothing
+// focused, one Space too many would start the rings.
 pub view MessageControls() {
   <div id="message-controls" class="controls" tabindex="-1">
     if clock.is_playing or session.shows_samples { return }
@@ -43,8 +56,6 @@ view TradeButton(from: Moment, way: Way) {
   fn trade() {
     to = neighbor_of(from, way) else return
     session.move(from, to)
-
-    // A disabled button loses the focus, and one Space too many would then start the rings.
     if neighbor_of(to, way) is none { Window.focus("message-controls") }
   }
 

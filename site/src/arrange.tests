@@ -1,10 +1,11 @@
-import test_tabs { BrowserTab, css, role, wait }
-import ./packing { pack }
+import test_tabs { BrowserTab, css, open_blank_tab, role, wait }
+import ./clock { next_rest }
+import ./packing { old_proposal, pack }
 import ./rings { rings_with_spokes }
 import ./visitor {
-  address_of, draw_bar, go_to_moment, is_stopped_at, moment_field, move_by_field, open_page,
-  open_still, open_with_the_four, order_of_play, rings_with_bar, says_unsent, shows_bar, suggests,
-  the_four,
+  address_of, draw_bar, go_to_moment, is_stopped_at, lies_within, moment_field, move_by_field,
+  open_page, open_still, open_with_the_four, order_of_play, rings_with_bar, says_unsent, shows_bar,
+  suggests, the_four, the_four_as_written, type_words,
 }
 
 with test_tabs
@@ -136,4 +137,108 @@ test "a trade on a link's rings is a reply, and gives away no hidden message" {
   }
 
   expect tab.stored(:unsent, "rings") == own
+}
+
+test "Play as written puts the four in order, as one step for Undo" {
+  set_time_limit(180s)
+  tab = open_with_the_four()
+  tab.click("Play as written")
+  expect order_of_play(tab) == the_four_as_written and suggests(tab, 72)
+  expect is_stopped_at(tab, 1) and tab.is_disabled("Play as written")
+  tab.click("Play")
+  expect List.filled_by(4, _ => next_rest(tab).0) == ["17", "37", "90", "1"]
+  tab.click("Undo")
+  expect order_of_play(tab) == the_four and tab.is_enabled("Play as written")
+}
+
+test "a new message comes last in the order of writing, and undoing an erase restores its place" {
+  set_time_limit(120s)
+  tab = open_with_the_four()
+  tab.click("Show “YOU”")
+  tab.click("Erase “YOU”")
+  go_to_moment(tab, 5)
+  type_words(tab, "DO")
+  tab.click("Play as written")
+  expect order_of_play(tab) == "“WILL” 1, “MARRY” 5, “ME?” 37, “DO” 90"
+  for _ in 0..3 { tab.click("Undo") }
+  tab.click("Play as written")
+  expect order_of_play(tab) == the_four_as_written
+}
+
+test "the greeting, and a link from before the order of writing was kept, play as written" {
+  set_time_limit(120s)
+  tab = open_page()
+  expect tab.is_disabled("Play as written")
+  tab.set_reduced_motion(true)
+  tab.visit("/#rings={old_proposal}")
+  for place in 1..=4 { tab.click(css(".shelf li:nth-child({place}) .show")) }
+  expect order_of_play(tab) == the_four and tab.is_disabled("Play as written")
+}
+
+test "Play as written on a link's rings is a reply, and its Undo gives away no hidden message" {
+  tab = open_still(rings_with_spokes([100, 60, 20]))
+  tab.click("Play as written")
+  dealt = "the gold drawing 21, the hidden ice blue message 61, the rose drawing 101"
+  expect order_of_play(tab) == dealt and says_unsent(tab) and tab.stored(:unsent, "rings") is none
+  tab.click("Undo")
+  expect tab.texts(css(".show")) == ["", "?", ""] and is_stopped_at(tab, 101)
+  expect not says_unsent(tab)
+}
+
+test "on a small phone, each of six messages can be chosen, moved and erased by touch" {
+  set_time_limit(180s)
+  tab = open_blank_tab()
+  tab.add_touch_screen()
+  tab.resize(320, 480)
+  tab.set_frame_rate(5)
+  tab.visit("/")
+  wait(400ms)
+  places = tab.bounding_boxes(css(".stage, .timeline"))
+  typed = ["WILL", "YOU", "MARRY", "ME?", "LOVE FROM", "SAM"]
+  for words in typed {
+    tab.type("Words to write", words)
+    tab.tap("Write")
+  }
+
+  expect tab.bounding_boxes(css(".show")).count(box => lies_within(box, 320, 480)) == 6
+  tab.tap("Play as written")
+  dealt = "“WILL” 1, “YOU” 17, “MARRY” 37, “ME?” 55, “LOVE FROM” 90, “SAM” 109"
+  for words in typed {
+    expect order_of_play(tab) == dealt
+    tab.tap("Show “{words}”")
+    tab.tap(if words == "SAM" { "Earlier" } else { "Later" })
+    expect order_of_play(tab) != dealt and tab.bounding_boxes(css(".stage, .timeline")) == places
+    tab.tap("Erase “{words}”")
+    expect tab.count(css(".show")) == 5 and not order_of_play(tab).contains(words)
+    expect tab.bounding_boxes(css(".stage, .timeline")) == places
+    for _ in 0..2 { tab.tap("Undo") }
+  }
+}
+
+// After the usual sizes come those on both sides of each change of layout.
+test "in a window of any shape, the controls fit, and move nothing as they come and go" {
+  set_time_limit(300s)
+  tab = open_still(rings_with_spokes([126, 60, 20, 30, 40, 50]))
+  sizes = [(320, 480), (844, 390), (1280, 800)] + [320, 383, 385, 559, 561, 703, 705, 961].flat_map(
+    width => [351, 353, 497].map(height => (width, height))
+  )
+  fixed = css(".stage, .timeline, .show, .order, .new")
+  for (width, height) in sizes {
+    tab.resize(width, height)
+    tab.type("Moment in the cycle", "1")
+    places = tab.bounding_boxes(fixed)
+    tab.type("Moment in the cycle", "127")
+    boxes = tab.bounding_boxes(css(".dock :is(button, input)"))
+    for box in boxes {
+      expect lies_within(box, width, height) and min(box.width, box.height) >= 30.0
+      expect boxes.count(other => other.overlaps(box)) == 1
+    }
+
+    expect not tab.overflows_horizontally(
+      css("html, .controls, .controls :is(button, input), .order")
+    )
+    move_by_field(tab, "0")
+    expect lies_within(tab.bounding_box(css(".complaint")), width, height)
+    expect tab.bounding_boxes(fixed) == places
+  }
 }

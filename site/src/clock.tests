@@ -19,7 +19,7 @@ fn clear_bars(tab: BrowserTab) -> List<Int> { bars.map(it => it.1).filter(x => s
 
 // Waits until the playhead stands still, and gives the moment on show and the bars that are clear.
 // Then it waits until the playhead moves on, which has to be about 1.8 seconds after it stopped.
-fn next_rest(tab: BrowserTab) -> (Text, List<Int>) {
+pub fn next_rest(tab: BrowserTab) -> (Text, List<Int>) {
   expect frames_until(tab, is_moving: false) < 125
   seen = (tab.value("Moment in the cycle"), clear_bars(tab))
   expect 8 <= frames_until(tab, is_moving: true) <= 10

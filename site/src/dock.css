@@ -52,7 +52,7 @@
 @media (max-width: 35rem) {
   .desk {
     --row: 2.25rem;
-    grid-template: "shelf shelf shelf" var(--row) "controls controls order" var(--row) "new words words" var(--row) / auto minmax(0, 1fr) 30%;
+    grid-template: "shelf shelf shelf" var(--row) "controls controls order" var(--row) "new words words" var(--row) / auto minmax(0, 1fr) 34%;
     gap: 0.25rem 0.4rem;
   }
 }

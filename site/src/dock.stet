@@ -1,6 +1,6 @@
 // The controls under the picture.
 import icons { Icon }
-import ./arrange { MessageControls }
+import ./arrange { MessageControls, PlayAsWritten }
 import ./clock
 import ./lettering { Unwritable, most_letters }
 import ./session
@@ -19,6 +19,7 @@ pub view Dock() {
     <div class="desk">
       <Shelf/>
       <MessageControls/>
+      <PlayAsWritten/>
       <button class="new" on.click={session.start_message()}>
         <Icon name={icons.pen_line}/>"New message"
       </button>

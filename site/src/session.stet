@@ -181,6 +181,15 @@ pub fn move(from: Moment, to: Moment) {
   clock.jump_to(to)
 }
 
+pub fn play_as_written() {
+  pen.finish()
+  if @rings.plays_as_written() { return }
+  @rings.play_as_written()
+  first = @rings.messages[0]
+  commit(moved: first.tint)
+  clock.jump_to(first.moment)
+}
+
 // Follows each change to the rings, and makes it one step for Undo.
 fn commit(moved: Tint? = none) {
   @history.record(kept_version())

@@ -120,6 +120,8 @@ pub fn open_with_the_four() -> BrowserTab {
 
 pub const the_four = "“WILL” 1, “YOU” 17, “ME?” 37, “MARRY” 90"
 
+pub const the_four_as_written = "“WILL” 1, “YOU” 17, “MARRY” 37, “ME?” 90"
+
 // What each card is called, and the moment that it gives.
 pub fn order_of_play(tab: BrowserTab) -> Text {
   List
