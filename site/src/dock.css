@@ -10,7 +10,7 @@
 }
 
 /* It floats over the corner of the sky that has no controls or toasts, and a pen draws through it. */
-.unsent { position: absolute; bottom: calc(100% + 0.4rem); z-index: 1; padding-inline: inherit; pointer-events: none }
+.unsent { position: absolute; bottom: calc(100% + 0.65rem); z-index: 1; padding-inline: inherit; pointer-events: none }
 .unsent p {
   width: 7.65rem;
   padding: 0.3rem 0.4rem;

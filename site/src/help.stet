@@ -53,6 +53,11 @@ pub view Help() {
         "Pause at any of the cycle’s {moment_count} moments and write another, or let New message find the one where the rest are most scattered. "
         "The rings play them in turn, and slow down as each one gathers."
       </p>
+      <p>
+        <strong>"You choose the order. "</strong>
+        "Drag a message’s pin along the timeline, or pause on it and press Earlier or Later. "
+        "Play as written puts them all in the order that you began them."
+      </p>
       <div class="wide-only"><shortcuts.Sheet commands={commands}/></div>
       <button class="primary" on.click={@is_open = false}>"Back to the rings"</button>
     </dialog.Dialog>

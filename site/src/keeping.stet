@@ -26,6 +26,7 @@ live linked: Text? = router.fragment().strip_prefix(link_prefix).map(packed => T
 
 pub live is_guest = @linked is not none
 pub live kept: Text = @linked else @own.found else @earlier.value
+pub live own_save = @own.found
 pub live has_unreadable_save = @own.is_unreadable or (@own.found is none and @earlier.is_unreadable)
 
 // Whether the visitor came to the link in the address, and `keep` hasn't written there since.

@@ -110,7 +110,8 @@ test "in a window of any shape, the notice is in view, covers no control and mov
     notice = tab.bounding_box(css(".unsent p"))
     expect lies_within(notice, width, height) and not tab.overflows_horizontally(css(".unsent p"))
     expect lies_within(tab.bounding_box("Go to my own"), width, height)
-    expect not tab.bounding_boxes(css("button, input, .hint")).any(box => box.overlaps(notice))
+    expect not tab.bounding_boxes(css("button, input, .pin, .hint"))
+      .any(box => box.overlaps(notice))
   }
 }
 

@@ -8,20 +8,11 @@
   transition: height 0.5s;
 }
 
-.pin, .playhead, .suggestion { position: absolute; top: 0; translate: -50% 0 }
-.pin { bottom: 0; width: 2px; background: currentColor }
-.pin::before {
-  content: "";
-  position: absolute;
-  inset: 0 -4px auto;
-  height: 10px;
-  border-radius: 50%;
-  background: currentColor;
-  box-shadow: 0 0 10px currentColor;
-}
-
+.playhead, .suggestion { position: absolute; top: 0; translate: -50% 0 }
 .suggestion { font-size: 0.85rem; line-height: 0.8rem }
 .playhead {
+  z-index: 1;
+  pointer-events: none;
   top: 0.7rem;
   bottom: -0.3rem;
   width: 4px;

@@ -1,6 +1,7 @@
 // The whole cycle from left to right, with a bar for each moment. People count moments from 1.
 import ./clock
 import ./orbit { Moment, moment_count, ticks_per_moment }
+import ./pins { Pins }
 import ./session
 
 const shortest_bar = 14.0
@@ -13,7 +14,7 @@ fn bar_heights(scatter: [Int]) -> List<F64> {
 }
 
 // How far along the middle of a moment's bar is, as a percentage.
-fn along(moment: F64) -> F64 {
+pub fn along(moment: F64) -> F64 {
   100.0 * (moment + 0.5).floor_mod(F64(moment_count)) / F64(moment_count)
 }
 
@@ -26,13 +27,7 @@ pub view Timeline() {
         <span style.height="{height.round_to(1)}%"></span>
       }
     </div>
-    for message in session.playlist {
-      <span
-        class="pin"
-        style.left="{along(F64(message.moment))}%"
-        style.color={message.tint.color}
-      ></span>
-    }
+    <Pins/>
     if session.has_suggestion {
       <span
         class="suggestion"

@@ -24,7 +24,7 @@ fn page_with_two_bars() -> BrowserTab {
 }
 
 // The moment whose bar an element is drawn over, counting from 1.
-fn moments_under(tab: BrowserTab, selector: Str) -> List<Int> {
+pub fn moments_under(tab: BrowserTab, selector: Str) -> List<Int> {
   strip = tab.bounding_box(css(".bars"))
   tab.bounding_boxes(css(selector))
     .map(box => ((box.x + box.width / 2.0 - strip.x) / strip.width * 127.0).ceil().to_int_clamped())
@@ -89,7 +89,7 @@ test "a click on a bar goes to that bar's moment" {
   }
 }
 
-fn click_bar(tab: BrowserTab, moment: Int) {
+pub fn click_bar(tab: BrowserTab, moment: Int) {
   strip = tab.bounding_box(css(".timeline"))
   tab.point_at(css(".timeline"), strip.width * (F64(moment) - 0.5) / 127.0, 25.0)
   tab.pointer_down()

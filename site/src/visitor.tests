@@ -153,3 +153,25 @@ pub fn move_by_field(tab: BrowserTab, typed: Str) {
   tab.type(moment_field, typed)
   tab.press("enter")
 }
+
+// Points at a moment on the timeline, at the height of the pins' heads.
+pub fn point_above(tab: BrowserTab, moment: Int) {
+  tab.point_at(css(".timeline"), across_to(tab, moment), 5.0)
+}
+
+pub fn across_to(tab: BrowserTab, moment: Int) -> F64 {
+  tab.bounding_box(css(".timeline")).width * (F64(moment) - 0.5) / 127.0
+}
+
+// It sets off upward, so that even the shortest way counts as a drag, and it doesn't let go.
+pub fn carry_pin(tab: BrowserTab, from: Int, to: Int) {
+  point_above(tab, from)
+  tab.pointer_down()
+  tab.point_at(css(".timeline"), across_to(tab, from), -20.0)
+  point_above(tab, to)
+}
+
+pub fn drag_pin(tab: BrowserTab, from: Int, to: Int) {
+  carry_pin(tab, from, to)
+  tab.pointer_up()
+}
