@@ -8,8 +8,8 @@ import ./orbit { Grain, Moment, Tick, angle_at, full_turn, tick_of, ticks_per_mo
 import ./player { shortest_way }
 import ./rings { Message }
 
-// `speed` is the clock's, in ticks a second.
-pub data Frame { camera: Camera, tick: Tick, speed: F64 }
+// `speed` is the clock's, in ticks a second, and `stops` has the moments of all the ink on show.
+pub data Frame { camera: Camera, tick: Tick, speed: F64, stops: List<Moment> }
 
 // A moving grain is drawn as the streak that it would leave in a photograph, so that fast dust
 // reads as threads and doesn't flicker. A streak is straight, so it can only span a small angle.
@@ -38,14 +38,29 @@ pub fn paint_ice(brush: CanvasRenderingContext2D, frame: Frame) {
   paint_grains(brush, frame, ice, 0, Look { color: "#d9d2e8", brightness: 0.17 })
 }
 
+// How near a message looks to gathering, from 0 for far-off dust to 1 at its own moment. It fades
+// to 0 over the last moment before another gathers, so that a close neighbor doesn't smear across
+// it.
+fn nearness_of(moment: Moment, tick: Tick, stops: [Moment]) -> F64 {
+  claim if tick == tick_of(moment) { result == 1.0 }
+  claim every other in stops { other == moment or tick != tick_of(other) or result == 0.0 }
+
+  distances = stops.filter(other => other != moment).map(other => shortest_way(tick, other).abs())
+  clearance = min(distances.min() else ticks_per_moment, ticks_per_moment)
+  moments_away = in_moments(shortest_way(tick, moment))
+  in_moments(clearance) / (1.0 + moments_away * moments_away / 40.0)
+}
+
+fn in_moments(ticks: Int) -> F64 { F64(ticks) / F64(ticks_per_moment) }
+
 // Ink shines as it gathers and dims as it scatters, so the other messages don't drown a clear one.
 // A large message also thins out as it scatters, where nobody could miss a grain, to save time.
 pub fn paint_ink(brush: CanvasRenderingContext2D, frame: Frame, message: Message) {
   // At its own moment a message is whole, however large it is, and whatever screen it's seen on.
   claim if frame.tick == tick_of(message.moment) { paint_streak.calls.size == message.grains.size }
 
-  moments_away = F64(shortest_way(frame.tick, message.moment)) / F64(ticks_per_moment)
-  nearness = 1.0 / (1.0 + moments_away * moments_away / 40.0)
+  moments_away = in_moments(shortest_way(frame.tick, message.moment))
+  nearness = nearness_of(message.moment, frame.tick, frame.stops)
   look = Look {
     color: message.tint.color,
     brightness: 0.28 + 0.58 * nearness,

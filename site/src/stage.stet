@@ -41,6 +41,7 @@ live frame = Frame {
   camera: @camera,
   tick: clock.player.tick,
   speed: clock.player.speed(session.stops),
+  stops: if pen.wet_ink is some(ink) { session.stops + [ink.moment] } else { session.stops },
 }
 
 task keep_dust_painted {
