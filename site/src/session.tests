@@ -1,20 +1,26 @@
 import random
 import test_tabs { BrowserTab, css, open_blank_tab, wait }
+import ./rings { rings_with_spokes }
 import ./scatter { plain_scatter }
+import ./timeline { moments_under }
 import ./visitor {
-  bar, draw_bar, go_to_moment, open_page, open_still, point_to, rings_with_bar, says_unsent,
-  shows_bar,
+  bar, drag_pin, draw_bar, go_to_moment, move_by_field, open_page, open_still, point_to,
+  rings_with_bar, says_unsent, shows_bar,
 }
 
 with test_tabs
 
-// What a visitor expects of the page, with a whole copy of the rings for each step of Undo.
+// A whole copy of the rings, for one step of Undo. If the step was a move, `followed` is the place
+// in the order of writing of the message that it stopped at.
+data Snapshot { rings: Rings, followed: Int? }
+
+// What a visitor expects of the page.
 // `link` is the one that was last opened or shared, and is none on the visitor's own rings.
 data Model {
   rings: Rings,
   now: Moment,
-  past: List<Rings> = [],
-  future: List<Rings> = [],
+  past: List<Snapshot> = [],
+  future: List<Snapshot> = [],
   link: Text? = none,
 }
 
@@ -22,9 +28,37 @@ fn Model.is_unsent(self) -> Bool {
   @link is some(link) and not @rings.messages.is_empty() and link != pack(@rings)
 }
 
-fn Model.change_to(edit self, take changed: Rings) {
-  @past.push(replace(edit @rings, changed))
+fn Model.change_to(edit self, take changed: Rings, followed: Int? = none) {
+  @past.push(Snapshot { rings: replace(edit @rings, changed), followed })
   @future.clear()
+}
+
+fn Model.moments_as_written(self) -> List<Moment> { @rings.messages.map(message => message.moment) }
+
+// Writes each message afresh at its new moment, and stops at one of them.
+fn Model.arrange(edit self, moments: [Moment], followed: Int) {
+  var changed = Rings()
+  for place, it in @rings.messages {
+    changed.write(moments[place], it.lines, caption: it.caption, tint: it.tint) catch _ {
+      panic("it fitted before")
+    }
+  }
+
+  if changed != @rings { @change_to(changed, followed: followed) }
+  @now = moments[followed]
+}
+
+fn Model.move(edit self, from: Moment, to: Moment) {
+  var moments = @moments_as_written()
+  place = moments.find(from) else panic("there's a message there")
+  if moments.find(to) is some(other) { moments[other] = from }
+  moments[place] = to
+  @arrange(moments, place)
+}
+
+// Any of the messages' moments, if there are some.
+fn Model.pick(self, choice: Size) -> Moment? {
+  @moments_as_written().get(choice % max(@rings.messages.size, 1))
 }
 
 fn Model.write(edit self, moment: Moment, lines: [Line], caption: Str) {
@@ -34,12 +68,13 @@ fn Model.write(edit self, moment: Moment, lines: [Line], caption: Str) {
   @now = moment
 }
 
-fn Model.return_to(edit self, take other: Rings) {
+fn Model.return_to(edit self, other: Snapshot) {
   for moment in reverse 0..127 {
-    if @rings.message_at(moment) != other.message_at(moment) { @now = moment }
+    if @rings.message_at(moment) != other.rings.message_at(moment) { @now = moment }
   }
 
-  @rings = other
+  @rings = other.rings
+  if other.followed is some(place) { @now = @rings.messages[place].moment }
 }
 
 fn Model.most_scattered(self) -> Moment {
@@ -61,6 +96,10 @@ type Step =
   | redo
   | reload
   | share
+  | drag(choice: Size, to: Moment)
+  | enter(choice: Size, to: Moment)
+  | trade(choice: Size, way: Int)
+  | play_as_written
 
 // Writing is the likeliest, so that the rings fill up.
 fn any_step(edit rng: random.Rng) -> Step {
@@ -73,6 +112,16 @@ fn any_step(edit rng: random.Rng) -> Step {
     14..=16 => :undo
     17 | 18 => :redo
     else => if rng.below(2) == 0 { :clear } else { :reload }
+  }
+}
+
+fn any_move(edit rng: random.Rng) -> Step {
+  (choice, to) = (rng.below(6), [0, 1, 60, 126][rng.below(4)])
+  match rng.below(4) {
+    0 => :drag(choice, to)
+    1 => :enter(choice, to)
+    2 => :trade(choice, 2 * rng.below(2) - 1)
+    else => :play_as_written
   }
 }
 
@@ -110,17 +159,42 @@ fn take_step(tab: BrowserTab, edit model: Model, step: Step) {
     }
     :undo => if model.past.pop() is some(earlier) {
       tab.click("Undo")
-      model.future.push(model.rings)
+      model.future.push(Snapshot { ..earlier, rings: model.rings })
       model.return_to(earlier)
     }
     :redo => if model.future.pop() is some(later) {
       tab.click("Redo")
-      model.past.push(model.rings)
+      model.past.push(Snapshot { ..later, rings: model.rings })
       model.return_to(later)
     }
     :share => if not model.rings.messages.is_empty() {
       tab.click("Share")
       model.link = model.link.map(_ => pack(model.rings))
+    }
+    :drag(choice, to) => if model.pick(choice) is some(from) {
+      drag_pin(tab, from + 1, to + 1)
+      model.move(from, to)
+    }
+    :enter(choice, to) => if model.pick(choice) is some(from) {
+      take_step(tab, edit model, :go_to(from))
+      move_by_field(tab, "{to + 1}")
+      model.move(from, to)
+    }
+    :trade(choice, way) => if model.pick(choice) is some(from) {
+      take_step(tab, edit model, :go_to(from))
+      button = if way < 0 { "Earlier" } else { "Later" }
+      beyond = model.moments_as_written().filter(moment => (moment - from) * way > 0)
+      expect tab.is_disabled(button) == beyond.is_empty()
+      to = beyond.min_by(moment => (moment - from).abs()) else return
+      tab.click(button)
+      model.move(from, to)
+    }
+    :play_as_written => {
+      dealt = model.moments_as_written().sorted()
+      expect tab.is_disabled("Play as written") == (dealt == model.moments_as_written())
+      if dealt == model.moments_as_written() { return }
+      tab.click("Play as written")
+      model.arrange(dealt, 0)
     }
 
     // Empty rings would open with the greeting, which has tests of its own.
@@ -175,6 +249,34 @@ test "after each step of a long visit to a link, the notice is true and nothing 
   expect notice_changes >= 10
   tab.press_in("Go to my own", "enter")
   expect tab.stored(:unsent, "rings") == own and tab.count(css(".pin")) == 1
+}
+
+test "after each step of a long visit of arranging, the page has what a plain model has" {
+  set_time_limit(300s)
+  (is_link, start) = (each(false, true), rings_with_spokes([90, 0, 40]))
+  own = "\"{pack(start)}\""
+  tab = open_still(start)
+  tab.store(:unsent, "rings", own)
+  if not is_link { tab.click("Go to my own") }
+  var model = Model { rings: start, now: 0, link: if is_link { pack(start) } else { none } }
+  var rng = random.new(if is_link { 3 } else { 4 }), moves = 0
+  for _ in 0..70 {
+    (is_move, steps_before) = (rng.below(2) == 0, model.past.size)
+    take_step(tab, edit model, if is_move { any_move(edit rng) } else { any_step(edit rng) })
+    if is_move { moves += model.past.size - steps_before }
+
+    expect tab.value("Moment in the cycle") == "{model.now + 1}"
+    expect tab.is_disabled("Undo") == model.past.is_empty()
+    expect tab.is_disabled("Redo") == model.future.is_empty()
+    expect says_unsent(tab) == model.is_unsent()
+    expect tab.address().ends_with(pack(model.rings)) == is_link
+    expect tab.stored(:unsent, "rings") == if is_link { own } else { "\"{pack(model.rings)}\"" }
+    if not model.rings.messages.is_empty() {
+      expect moments_under(tab, ".pin") == model.moments_as_written().sorted().map(it => it + 1)
+    }
+  }
+
+  expect moves >= 15
 }
 
 test "words that are typed while the rings play go to the suggested moment" {
