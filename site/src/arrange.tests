@@ -76,6 +76,7 @@ test "the field moves or trades, on Enter or when it's left, and the move is sav
 
 test "what's typed for a message is dropped by Escape, by another message, or once it's refused" {
   tab = open_still(rings_with_spokes([20, 60]))
+  tab.resize(320, 480)
   tab.type(moment_field, "5")
   tab.press("escape")
   expect tab.value(moment_field) == "21"

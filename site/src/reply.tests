@@ -109,7 +109,9 @@ test "in a window of any shape, the notice is in view, covers no control and mov
 
     notice = tab.bounding_box(css(".unsent p"))
     expect lies_within(notice, width, height) and not tab.overflows_horizontally(css(".unsent p"))
-    expect lies_within(tab.bounding_box("Go to my own"), width, height)
+    way_home = tab.bounding_box("Go to my own")
+    expect lies_within(way_home, width, height)
+    expect not way_home.overlaps(tab.bounding_box(css(".timeline")))
     expect not tab.bounding_boxes(css("button, input, .pin, .hint"))
       .any(box => box.overlaps(notice))
   }

@@ -1,4 +1,4 @@
-.timeline { position: relative; height: 2.6rem; border-radius: 4px }
+.timeline { position: relative; isolation: isolate; height: 2.6rem; border-radius: 4px }
 .timeline:has(:focus-visible) { outline: 2px solid var(--ring); outline-offset: 3px }
 
 .bars { position: absolute; inset: 0.9rem 0 0; display: flex; align-items: end }

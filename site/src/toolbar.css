@@ -15,3 +15,8 @@
   .tools { flex-wrap: wrap; justify-content: end; width: 6.5rem }
   .guest { width: 6.5rem }
 }
+
+/* A second line would reach the timeline. */
+@media (max-height: 22rem) {
+  .guest span { position: absolute; opacity: 0; font-size: 0 }
+}

@@ -57,7 +57,7 @@ pub view Toolbar() {
     </div>
     if keeping.is_guest {
       <p class="guest">
-        "These rings came by link. "
+        <span>"These rings came by link. "</span>
         <button class="link" on.click={keeping.leave_link()}>"Go to my own"</button>
       </p>
     }
