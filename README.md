@@ -49,9 +49,16 @@ These are proved:
 - **Lines are accepted just when they're within those limits and some ink lands on the rings.** Ink
   that misses the rings counts toward the 10,000. The message keeps its old grains and gains the new
   ones. Writing or erasing leaves the other messages as they were, and a refusal changes nothing.
-- **Saved rings and links read back exactly,** grain for grain, in the same version of the page.
-  Writing and reading them never panics, whatever a link holds. A link that's accepted keeps the
-  limits above, and lists no moment twice.
+- **Arranging changes only when messages gather.** None is lost or copied, and each keeps its tint,
+  words, grains and place in the order of writing. A moved message gets the moment that was asked for,
+  one that was there gets its old one, and the rest keep their own. Play as written uses the same
+  moments, gives them out in the order of writing, and changes something just when they weren't in
+  that order. That a drag, a button or the field asks for the right move is only tested.
+- **A new message comes last in the order of writing,** and more ink or an erasure leaves the others
+  in their order.
+- **Saved rings and links read back exactly,** grain for grain and in their order of writing, in the
+  same version of the page. Writing and reading them never panics, whatever a link holds. A link
+  that's accepted keeps the limits above, and lists no moment twice.
 
 The proofs stop at the functions that hold these rules. They take for granted that two helpers
 return: the one for a lane's exact speed, and the one for the dust in a piece of a line.
@@ -63,17 +70,24 @@ These are only tested:
 
 - That lines and typed words become the right grains.
 - That links which were sent earlier still give the same grains. One link with six messages is pinned,
-  down to each grain, and is opened from the address and from the browser's storage.
+  down to each grain, and is opened from the address and from the browser's storage. Another shows
+  that such a link counts as written in its order of play.
 - That a card is hidden only on rings that came by link. Each page test checks that after every event.
+  That it stays hidden through moves, Undo and Redo has tests of its own.
+- That the other messages are dim while one is gathered, and that their light never jumps. The figure
+  that it follows is proved to be 0 then, and the tests read the canvas.
+- Dragging by mouse and by finger, and each way of abandoning a drag. No real phone has been tried.
+- That the cards and a message's controls fit on both sides of each change of layout, and move nothing.
 - That messages outlast a browser that's killed a few seconds after they're written (test/crash.py).
-- That nothing done on a link's rings changes your own, even if the link is left in mid-line.
+- That nothing done on a link's rings changes your own, even if the link is left in mid-line, in
+  mid-drag, or with a moment half typed.
 - That the notice about an unsent reply shows just when it should, even while the clipboard is slow
   (test/slow_copy.py), and that it covers no control in windows from 320 by 256 upward. It's in a
   status region, but no screen reader has been tried.
 - That the timeline is in view and keeps its place on both sides of each change of layout, and that
   each of its 127 moments can be clicked at 320 pixels wide.
 - That the Tab key reaches every control.
-- That a link which is cut short, or has its messages out of order, is refused.
+- That a link which is cut short, or whose order doesn't match its version, is refused.
 - **That typed words are scrambled at all 126 other moments.** The tests turn the words to the angle
   where they best match the dust, and measure how much of the two pictures overlaps. That's 100% for
   words that have only turned. It's at most 10% for some sample phrases, 15% for each letter and digit,
@@ -82,9 +96,9 @@ These are only tested:
   little overlap can't be read was judged by eye. A dot, a dash or a stroke along one lane does little
   more than move.
 - All that the page shows and does. The tests read the canvas, and see a drawing scatter and come back
-  with the same pixels, and each of six messages rest in turn. Long visits of writing, erasing, undoing
-  and reloading, on your own rings and on a link's, are compared with a plain model. The dialog for a
-  link that won't copy is tested with a stand-in for the clipboard.
+  with the same pixels, and each of six messages rest in turn. Long visits of writing, arranging,
+  erasing, undoing and reloading, on your own rings and on a link's, are compared with a plain model.
+  The dialog for a link that won't copy is tested with a stand-in for the clipboard.
 
 ## What was decided
 
@@ -99,17 +113,17 @@ These are only tested:
 - Arranging changes only when messages gather. The rings then stop at once at the message that was
   moved, or at the first after Play as written. It's one step for Undo, or none if nothing changed, and
   on a link's rings it's a reply. The greeting can't be moved.
-- Undo and Redo of a move stop at the message that it stopped at, and so give no other away.
+- Undo and Redo of a move follow the message that it stopped at, and so give no hidden one away.
 - A pin is held by its head, since the bars under it still choose a moment. Where heads overlap, the
   nearest is taken. Pressing one goes to its message, and a drag past either end stops at 1 or 127.
 - A drag is abandoned by Escape, a cancelled touch, following or leaving a link, another tab's save, or
   any other change to the rings, such as Undo.
 - Earlier and Later don't wrap. The field takes a whole number from 1 to 127, on Enter or when it's
-  left, and refuses anything else with a reason.
+  left, and refuses anything else with a reason. Escape, or a line that's begun, drops what was typed.
 - From 320 pixels wide upward, all six cards are in view, and each picture is at least 36 pixels wide.
   A message's controls have a place kept for them, so nothing moves when they come or go.
 - While a message is gathered, every other is as dim as far-off dust. That fades in and out over the
-  moment on each side of it.
+  moment on each side of it. Ink under the pen counts as gathered.
 - Ink that follows a lane needn't be scrambled, and isn't hidden or blurred. A lane moves in one piece,
   so a circle round the outer rings keeps over 90% of its picture, and a dash there 70%.
 - "Most scattered" is the total over the messages. So a large message can outweigh a small one, and
@@ -139,7 +153,10 @@ These are only tested:
   After a rollback, the old page shows those, and not what was written since.
 - Saved rings that can't be read are reported, and their text stays in the browser's storage. The
   page has no way to get them back.
-- A link that repeats a tint or a moment, or lists its messages out of order, is refused as damaged.
+- Saves and links list their messages in the order of writing. Rings that play in that order are
+  version 1, as they always were, and all others are version 2, which an older page can't read.
+- A link that repeats a tint or a moment, or whose order doesn't match its version, is refused as
+  damaged.
 - If your device asks for less motion, the page opens paused, and jumps between moments.
 
 ## The code
@@ -152,8 +169,10 @@ It's all in site/src. proofs/found holds hints that `stet prove` keeps for its s
 | Typed words, and the saved form | alphabet, lettering, samples, format, packing, reader |
 | The picture | camera, saturn, backdrop, dust, noise |
 | The state | session, clock, pen, keeping |
-| The views | app, stage, dock, timeline, shelf, toolbar, help |
+| The views | app, stage, dock, timeline, pins, shelf, arrange, toolbar, help |
 
-It uses Stet's look, icons, dialog, toasts, tooltips, shortcuts and extra/undo. It leaves
-extra/gestures, which is for panning and zooming, and holds back the start of a drag in case it's a
-tap, where a pen needs every point.
+It uses Stet's look, icons, dialog, toasts, tooltips, shortcuts, extra/undo, and for the pins
+extra/sortable/dragging. It leaves extra/sortable's lists, which slide the other rows along, where a
+pin goes to any of 127 places and trades with just one. It also leaves extra/gestures, which is for
+panning and zooming, and holds back the start of a drag in case it's a tap, where a pen needs every
+point.
