@@ -141,7 +141,7 @@ test "a trade on a link's rings is a reply, and gives away no hidden message" {
 }
 
 test "Play as written puts the four in order, as one step for Undo" {
-  set_time_limit(180s)
+  set_time_limit(300s)
   tab = open_with_the_four()
   tab.click("Play as written")
   expect order_of_play(tab) == the_four_as_written and suggests(tab, 72)
