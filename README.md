@@ -13,6 +13,12 @@ tried only in Chromium.
     stet prove           # proves the claims
     stet release         # writes the site to site/dist
 
+## An open question
+
+What should happen when a visitor chooses a color that another message has? The ticket for colors
+offers all six and doesn't say, and no two messages may share one. For now **the two trade colors,** as
+they do moments, and the swatch says so beforehand. Refusing would leave six messages with no choice.
+
 ## Using it
 
 - **Draw** on the rings, which stop under the pen, or **type** a message. Then press **Play**.
@@ -20,6 +26,7 @@ tried only in Chromium.
   on the timeline, where a taller bar means more scattered dust.
 - The cards under the timeline go to a message. While you're paused on one, **Earlier** and **Later**
   trade it with its neighbor, the field between them takes a moment for it, and you can erase it.
+- The **swatch** beside them opens the six colors, to choose one for that message.
 - **Drag a pin** along the timeline to move its message, or onto another's moment to trade the two.
 - **Play as written** deals out the moments in use, the earliest to the message that was begun first.
 - There's Undo, and `?` lists the keys.
@@ -113,15 +120,22 @@ These are only tested:
 - Arranging changes only when messages gather. The rings then stop at once at the message that was
   moved, or at the first after Play as written. It's one step for Undo, or none if nothing changed, and
   on a link's rings it's a reply. The greeting can't be moved.
-- Undo and Redo of a move follow the message that it stopped at, and so give no hidden one away.
+- Choosing a color changes only colors, at once, and the rings stay paused where they are. It's one step
+  for Undo, or none if the message has that color, and on a link's rings it's a reply. The greeting
+  can't be recolored. A new message still takes the first color that's unused.
+- Each swatch has its name, and the present one is ticked. They fit from 320 by 480 upward and at 844
+  by 390, and float over the page, so they move nothing and take no room from the picture.
+- Undo and Redo of a move or a color follow the message that it was for, and so give no hidden one away.
 - A pin is held by its head, since the bars under it still choose a moment. Where heads overlap, the
   nearest is taken. Pressing one goes to its message, and a drag past either end stops at 1 or 127.
 - A drag is abandoned by Escape, a cancelled touch, following or leaving a link, another tab's save, or
   any other change to the rings, such as Undo.
+- The hint is hidden while a pin is dragged, since the pin's number takes its place.
 - Earlier and Later don't wrap. The field takes a whole number from 1 to 127, on Enter or when it's
   left, and refuses anything else with a reason. Escape, or a line that's begun, drops what was typed.
 - From 320 pixels wide upward, all six cards are in view, and each picture is at least 36 pixels wide.
-  A message's controls have a place kept for them, so nothing moves when they come or go.
+  A message's controls have a place kept for them, so nothing moves when they come or go. The box for
+  typing is at least 120 pixels wide.
 - While a message is gathered, every other is as dim as far-off dust. That fades in and out over the
   moment on each side of it. Ink under the pen counts as gathered.
 - Ink that follows a lane needn't be scrambled, and isn't hidden or blurred. A lane moves in one piece,
@@ -146,7 +160,7 @@ These are only tested:
   in the dialog. Your own rings never say it. The notice covers no control, doesn't move the picture,
   and is announced by screen readers.
 - A link's card stays blank until its own message has gathered, and is shown from then on, through any
-  move, Undo or Redo.
+  move, change of color, Undo or Redo.
 - A line is kept if the page is reloaded or another tab saves while it's being drawn. It's dropped
   only if a link is followed or left.
 - Rings that earlier versions saved are read from their old place until the visitor's next change.
