@@ -250,6 +250,35 @@ pub fn Rings.play_as_written(edit self) {
   for place in 0..moments.size { @messages[place].moment = moments[place] }
 }
 
+// The tint that a message has once two tints have changed hands.
+pub fn Tint.after_trade(self, from: Tint, to: Tint) -> Tint {
+  if self == from { to } else if self == to { from } else { self }
+}
+
+// Gives a tint to the message at a moment, if there is one. If another has it, the two trade.
+pub fn Rings.recolor(edit self, moment: Moment, tint: Tint) {
+  spec chosen = old @message_at(moment)
+
+  // No message's words, grains, moment or place in the order of writing changes.
+  claim @messages.size == (old @messages).size
+  claim every place, message in old @messages {
+    @messages[place] == Message { ..message, tint: @messages[place].tint }
+  }
+
+  claim every place, message in old @messages {
+    (message.moment != moment or @messages[place].tint == tint)
+      and (message.tint != tint or @messages[place].tint == (chosen?.tint else tint))
+  }
+
+  // A message that wasn't chosen, and didn't have that tint, keeps its own.
+  claim every place, message in old @messages {
+    message.moment == moment or message.tint == tint or @messages[place] == message
+  }
+
+  former = @message_at(moment)?.tint else return
+  for edit message in @messages { message.tint = message.tint.after_trade(former, tint) }
+}
+
 // The moment of the message that plays just before this one, unless this is the first.
 pub fn Rings.moment_before(self, moment: Moment) -> Moment? {
   claim if result is some(found) { found < moment and @is_taken(found) }

@@ -90,3 +90,29 @@ test "a message's neighbors are those in the order of play, and the ends don't w
   expect rings.moments().map(moment => rings.moment_before(moment)) == [none, 0, 40]
   expect rings.moments().map(moment => rings.moment_after(moment)) == [40, 126, none]
 }
+
+fn tints_as_written(rings: Rings) -> List<Tint> { rings.messages.map(it => it.tint) }
+
+test "a message takes an unused tint, and leaves its old one for the next message" {
+  var rings = rings_with_spokes([90, 10])
+  rings.recolor(90, :ember)
+  rings.write(90, [spoke()])
+  rings.write(40, [spoke()])
+  expect tints_as_written(rings) == [Tint.ember, :ice, :gold]
+}
+
+test "a message trades with one that has its new tint, so even full rings can be recolored" {
+  full = rings_with_spokes([6, 5, 4, 3, 2, 1])
+  var rings = copy full
+  rings.recolor(2, :ice)
+  expect tints_as_written(rings) == [Tint.gold, :lilac, :rose, :mint, :ice, :ember]
+  rings.recolor(2, :lilac)
+  expect rings == full
+}
+
+test "a message's own tint, or any tint at a free moment, changes nothing" {
+  var rings = rings_with_spokes([1, 2])
+  rings.recolor(2, :ice)
+  rings.recolor(3, each(Tint.all))
+  expect rings == rings_with_spokes([1, 2])
+}
