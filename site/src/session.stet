@@ -17,14 +17,17 @@ pub var rings = Rings()
 // The samples make way as soon as the visitor writes something.
 pub var shows_samples = false
 
-// The messages in a link that haven't gathered yet. The shelf doesn't give them away.
-pub var sealed: List<Tint> = []
+// One of a link's messages. `tint` is the one that it has now, and `place_in_link` never changes.
+pub data Seal { tint: Tint, place_in_link: Int }
 
-// Those that have gathered since the link was opened, which Undo and Redo don't hide again.
-var unsealed: List<Tint> = []
+// The messages in a link that haven't gathered yet. The shelf doesn't give them away.
+pub var sealed: List<Seal> = []
+
+// The places of those that have gathered since it was opened, which Undo and Redo don't hide again.
+var unsealed: List<Int> = []
 
 // Only a message that's there, on rings that came by link, is ever hidden.
-tested claim @sealed.all(tint => keeping.is_guest and @rings.has_tint(tint))
+tested claim @sealed.all(seal => keeping.is_guest and @rings.has_tint(seal.tint))
 
 // The text that the rings were last read from or kept as.
 var packed: Text? = none
@@ -37,10 +40,11 @@ pub var last_link: Rings? = none
 
 // What Undo and Redo return to. It's packed too, and so far smaller than the grains. It has its own
 // `sealed`, since a new message may take the tint of a hidden one that was erased.
-data Version { packed: Text, sealed: List<Tint>, moved: Tint? }
+data Version { packed: Text, sealed: List<Seal>, followed: Int? }
 
-// If these rings came about by a move, the message that it stopped at.
-var moved: Tint? = none
+// If these rings came about by a move, the message that it stopped at, by its place in the order of
+// writing.
+var followed: Int? = none
 
 var history = History<Version>.new(max_steps: 200)
 
@@ -79,10 +83,10 @@ task report_unreadable_save {
 
 fn open(found: Rings) {
   @history.clear()
-  @moved = none
+  @followed = none
   @rings = found
   @last_link = if keeping.is_guest { found } else { none }
-  @sealed = if keeping.is_guest { found.messages.map(it => it.tint) } else { [] }
+  @sealed = if keeping.is_guest { seals_for(found) } else { [] }
   @unsealed = []
 
   // If another tab has saved in the middle of a line, the line joins what it saved.
@@ -91,6 +95,12 @@ fn open(found: Rings) {
   if @shows_samples { @rings = samples() }
   clock.begin_with(@stops[0])
 }
+
+fn seals_for(link: Rings) -> List<Seal> {
+  List.filled_by(link.messages.size, place => Seal { tint: link.messages[place].tint, place_in_link: place })
+}
+
+pub fn is_sealed(tint: Tint) -> Bool { @sealed.any(seal => seal.tint == tint) }
 
 // Following the link that's already in the address gives nothing new to read, but still opens it.
 task note_reopened_link {
@@ -104,12 +114,11 @@ pub fn note_shared(take shared: Rings) { @last_link = shared }
 live gathered: Tint? = if clock.is_at_moment { @rings.message_at(clock.moment)?.tint } else { none }
 
 task unseal {
-  run while @sealed.any(tint => tint == @gathered)
+  run while @sealed.any(seal => seal.tint == @gathered)
   restart on @gathered
 
-  tint = @gathered else return
-  @sealed.retain(other => other != tint)
-  @unsealed.push(tint)
+  at = @sealed.find_where(seal => seal.tint == @gathered) else return
+  @unsealed.push(@sealed.remove(at).place_in_link)
 }
 
 pub fn dismiss_samples() {
@@ -175,7 +184,7 @@ pub fn move(from: Moment, to: Moment) {
   if @shows_samples or not @rings.is_taken(from) { return }
   if to != from {
     @rings.move(from, to)
-    commit(moved: @rings.tint_at(to))
+    commit(followed_at: to)
   }
 
   clock.jump_to(to)
@@ -186,14 +195,14 @@ pub fn play_as_written() {
   if @rings.plays_as_written() { return }
   @rings.play_as_written()
   first = @rings.messages[0]
-  commit(moved: first.tint)
+  commit(followed_at: first.moment)
   clock.jump_to(first.moment)
 }
 
 // Follows each change to the rings, and makes it one step for Undo.
-fn commit(moved: Tint? = none) {
+fn commit(followed_at: Moment? = none) {
   @history.record(kept_version())
-  @moved = moved
+  @followed = @rings.messages.find_where(message => message.moment == followed_at)
   keep_rings()
 }
 
@@ -201,12 +210,12 @@ fn kept_version() -> Version {
   Version {
     packed: @packed else panic("the rings are read as the page opens"),
     sealed: @sealed,
-    moved: @moved,
+    followed: @followed,
   }
 }
 
 fn keep_rings() {
-  @sealed = @sealed.filter(tint => @rings.has_tint(tint) and not @unsealed.has(tint))
+  @sealed = @sealed.filter(seal => @rings.has_tint(seal.tint) and not @unsealed.has(seal.place_in_link))
   text = pack(@rings)
   @packed = text
   keeping.keep(text)
@@ -215,26 +224,26 @@ fn keep_rings() {
 pub fn undo() {
   pen.finish()
   var version = kept_version()
-  if @history.undo(edit version) { restore(version, @moved) }
+  if @history.undo(edit version) { restore(version, @followed) }
 }
 
 pub fn redo() {
   pen.finish()
   var version = kept_version()
-  if @history.redo(edit version) { restore(version, version.moved) }
+  if @history.redo(edit version) { restore(version, version.followed) }
 }
 
 // It goes to the message that changed, which would otherwise be dust among the others. After a move
-// that's the one that was `followed`, since the one that it traded with may still be hidden.
-fn restore(version: Version, followed: Tint?) {
+// that's the one at `place`, since the one that it traded with may still be hidden.
+fn restore(version: Version, place: Int?) {
   restored = unpack(version.packed) else panic("each step was packed, or has been read before")
   changed = @rings.first_difference(restored)
   @rings = restored
   @sealed = version.sealed
-  @moved = version.moved
+  @followed = version.followed
   keep_rings()
-  if @rings.messages.first_where(message => message.tint == followed) is some(message) {
-    clock.jump_to(message.moment)
+  if place is some(at) {
+    clock.jump_to(@rings.messages[at].moment)
   } else if changed is some(moment) {
     clock.go_to(moment)
   }

@@ -16,7 +16,7 @@ pub view Shelf() {
 
 // What to call a message, without giving away one that's hidden.
 pub fn describe(message: Message) -> Text {
-  if session.sealed.has(message.tint) { return "the hidden {message.tint.label} message" }
+  if session.is_sealed(message.tint) { return "the hidden {message.tint.label} message" }
   if message.caption.is_empty() {
     "the {message.tint.label} drawing"
   } else {
@@ -32,7 +32,7 @@ view Card(message: Message) {
       data-tip="Gathers at moment {message.moment + 1}"
       on.click={clock.go_to(message.moment)}
     >
-      if session.sealed.has(message.tint) { "?" } else { <Sketch lines={message.lines}/> }
+      if session.is_sealed(message.tint) { "?" } else { <Sketch lines={message.lines}/> }
     </button>
   </li>
 }
