@@ -58,7 +58,7 @@ h1 em { display: block; font-size: 1.75em; color: #ffe3b0 }
   background: #2a1424;
 }
 
-dialog, .toast { background: #14162c }
+dialog, .toast, [role=menu] { background: #14162c }
 
 .help { width: 34rem; line-height: 1.55 }
 .help h2 { font: italic 1.7rem var(--font-heading) }

@@ -7,6 +7,7 @@ import ./pen
 import ./rings { Message }
 import ./session
 import ./shelf { describe }
+import ./swatches { ColorMenu }
 
 pub view PlayAsWritten() {
   fn press() {
@@ -29,6 +30,7 @@ pub view MessageControls() {
     <TradeButton from={message.moment} way={:earlier}/>
     <MomentField message={message}/>
     <TradeButton from={message.moment} way={:later}/>
+    <ColorMenu message={message}/>
     <button
       class="erase"
       aria-label="Erase {describe(message)}"

@@ -5,7 +5,7 @@ import ./rings { rings_with_spokes }
 import ./visitor {
   address_of, draw_bar, go_to_moment, is_stopped_at, lies_within, moment_field, move_by_field,
   open_page, open_still, open_with_the_four, order_of_play, rings_with_bar, says_unsent, shows_bar,
-  suggests, the_four, the_four_as_written, type_words,
+  suggests, tab_to, the_four, the_four_as_written, type_words,
 }
 
 with test_tabs
@@ -14,15 +14,6 @@ expect ["1", " 127 ", "017"].map(parse_moment) == [0, 126, 16]
 expect ["", "-1", "1e2", "1 2", "-9223372036854775808"].all(typed => parse_moment(typed) is none)
 
 const reason = "A moment is a whole number from 1 to 127."
-
-fn tab_to(tab: BrowserTab, control: Str) {
-  for _ in 0..30 {
-    if tab.is_focused(control) { return }
-    tab.press("tab")
-  }
-
-  expect tab.is_focused(control)
-}
 
 test "a keyboard moves the same message again and again, and the field refuses what's no moment" {
   set_time_limit(120s)
@@ -115,7 +106,7 @@ test "the controls show just while paused on a message that isn't the greeting" 
   controls = css(".controls :is(button, input)")
   expect tab.count(controls) == 0
   draw_bar(tab, 0)
-  expect tab.count(controls) == 4
+  expect tab.count(controls) == 5
   tab.click("Play")
   expect tab.count(controls) == 0
   go_to_moment(tab, 5)

@@ -38,7 +38,7 @@
 .desk {
   --row: 2.5rem;
   display: grid;
-  grid-template: "shelf shelf shelf controls" var(--row) "order . new words" var(--row) / auto minmax(0, 1fr) auto min(16rem, 40%);
+  grid-template: "shelf shelf shelf controls" var(--row) "order . new words" var(--row) / auto minmax(0, 1fr) auto min(16rem, 44%);
   gap: 0.4rem 0.5rem;
 }
 
@@ -52,7 +52,7 @@
 @media (max-width: 35rem) {
   .desk {
     --row: 2.25rem;
-    grid-template: "shelf shelf shelf" var(--row) "controls controls order" var(--row) "new words words" var(--row) / auto minmax(0, 1fr) 34%;
+    grid-template: "shelf shelf shelf" var(--row) "controls controls order" var(--row) "new words words" var(--row) / auto minmax(0, 1fr) 22%;
     gap: 0.25rem 0.4rem;
   }
 }

@@ -54,9 +54,10 @@ pub view Help() {
         "The rings play them in turn, and slow down as each one gathers."
       </p>
       <p>
-        <strong>"You choose the order. "</strong>
+        <strong>"You choose the order and the colors. "</strong>
         "Drag a message’s pin along the timeline, or pause on it and press Earlier or Later. "
-        "Play as written puts them all in the order that you began them."
+        "Play as written puts them all in the order that you began them. "
+        "The swatch beside Later changes a message’s color."
       </p>
       <div class="wide-only"><shortcuts.Sheet commands={commands}/></div>
       <button class="primary" on.click={@is_open = false}>"Back to the rings"</button>

@@ -42,8 +42,8 @@ pub var last_link: Rings? = none
 // `sealed`, since a new message may take the tint of a hidden one that was erased.
 data Version { packed: Text, sealed: List<Seal>, followed: Int? }
 
-// If these rings came about by a move, the message that it stopped at, by its place in the order of
-// writing.
+// If these rings came about by a move or a new tint, the message that it was for, by its place in
+// the order of writing.
 var followed: Int? = none
 
 var history = History<Version>.new(max_steps: 200)
@@ -97,7 +97,10 @@ fn open(found: Rings) {
 }
 
 fn seals_for(link: Rings) -> List<Seal> {
-  List.filled_by(link.messages.size, place => Seal { tint: link.messages[place].tint, place_in_link: place })
+  List.filled_by(link.messages.size, place => Seal {
+    tint: link.messages[place].tint,
+    place_in_link: place,
+  })
 }
 
 pub fn is_sealed(tint: Tint) -> Bool { @sealed.any(seal => seal.tint == tint) }
@@ -199,6 +202,16 @@ pub fn play_as_written() {
   clock.jump_to(first.moment)
 }
 
+// Gives a tint to the message at a moment, which trades with any other that has it.
+pub fn recolor(moment: Moment, tint: Tint) {
+  pen.finish()
+  former = @rings.message_at(moment)?.tint else return
+  if @shows_samples or tint == former { return }
+  @rings.recolor(moment, tint)
+  for edit seal in @sealed { seal.tint = seal.tint.after_trade(former, tint) }
+  commit(followed_at: moment)
+}
+
 // Follows each change to the rings, and makes it one step for Undo.
 fn commit(followed_at: Moment? = none) {
   @history.record(kept_version())
@@ -215,7 +228,8 @@ fn kept_version() -> Version {
 }
 
 fn keep_rings() {
-  @sealed = @sealed.filter(seal => @rings.has_tint(seal.tint) and not @unsealed.has(seal.place_in_link))
+  @sealed =
+    @sealed.filter(seal => @rings.has_tint(seal.tint) and not @unsealed.has(seal.place_in_link))
   text = pack(@rings)
   @packed = text
   keeping.keep(text)
@@ -234,7 +248,7 @@ pub fn redo() {
 }
 
 // It goes to the message that changed, which would otherwise be dust among the others. After a move
-// that's the one at `place`, since the one that it traded with may still be hidden.
+// or a new tint that's the one at `place`, since the one that it traded with may still be hidden.
 fn restore(version: Version, place: Int?) {
   restored = unpack(version.packed) else panic("each step was packed, or has been read before")
   changed = @rings.first_difference(restored)

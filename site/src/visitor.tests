@@ -3,7 +3,7 @@ import test_tabs { BoundingBox, BrowserTab, css, open_blank_tab, wait }
 import ./camera { Camera }
 import ./ink { Line, line_through }
 import ./packing { pack }
-import ./rings { Rings }
+import ./rings { Rings, Tint }
 
 // Every frame has to be painted, so a test has few of them.
 pub fn open_page(address: Str = "/", browser: Str = "tab") -> BrowserTab {
@@ -152,6 +152,22 @@ pub const moment_field = "Moment of this message"
 pub fn move_by_field(tab: BrowserTab, typed: Str) {
   tab.type(moment_field, typed)
   tab.press("enter")
+}
+
+pub const color_button = "Color of this message"
+
+pub fn choose_color(tab: BrowserTab, tint: Tint) {
+  tab.click(color_button)
+  tab.click(tint.label)
+}
+
+pub fn tab_to(tab: BrowserTab, control: Str) {
+  for _ in 0..30 {
+    if tab.is_focused(control) { return }
+    tab.press("tab")
+  }
+
+  expect tab.is_focused(control)
 }
 
 // Points at a moment on the timeline, at the height of the pins' heads.

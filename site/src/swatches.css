@@ -1,0 +1,10 @@
+.color { flex: none; width: 2rem; min-width: 0; height: var(--row); min-height: 0; padding: 0 }
+
+.swatch { flex: none; display: grid; place-items: center; width: 1.15rem; height: 1.15rem; border-radius: 50%; color: var(--space) }
+
+.choice { max-width: 18rem; min-height: 2.25rem; white-space: nowrap }
+.choice .swatch { width: 1.5rem; height: 1.5rem }
+.choice small { min-width: 0; overflow: hidden; text-overflow: ellipsis; color: var(--dim) }
+
+/* The tick is on the swatch, so the look's would be a second one. */
+.choice::after { content: none }

@@ -1,0 +1,160 @@
+import test_tabs { BrowserTab, TestColor, css, open_blank_tab, role, wait }
+import ./ink { Line }
+import ./lettering { lines_for }
+import ./packing { pack }
+import ./rings { Rings }
+import ./visitor {
+  bar, camera_of, choose_color, color_button, draw_bar, is_stopped_at, open_page,
+  open_with_the_four, order_of_play, point_to, suggests, tab_to, the_four, the_four_as_written,
+  type_words,
+}
+
+with test_tabs
+
+table rgb(tint: Tint) -> (Int, Int, Int) {
+  :gold  => (255, 212, 137)
+  :ice   => (143, 220, 255)
+  :rose  => (255, 159, 189)
+  :mint  => (154, 242, 192)
+  :lilac => (198, 169, 255)
+  :ember => (255, 154, 102)
+}
+
+// Whether the cards and the pins have just these colors, from left to right.
+pub fn shows_tints(tab: BrowserTab, tints: [Tint]) -> Bool {
+  for place, tint in tints {
+    (red, green, blue) = rgb(tint)
+    for part in [".shelf li:nth-child({place + 1})", ":nth-child({place + 1} of .pin)"] {
+      style = tab.attribute(css(part), "style") else ""
+      if not style.contains("color: rgb({red}, {green}, {blue});") { return false }
+    }
+  }
+
+  tab.count(css(".shelf li")) == tints.size and tab.count(css(".pin")) == tints.size
+}
+
+// The canvas across both ends of each line.
+fn pixels_at(tab: BrowserTab, lines: [Line]) -> List<TestColor> {
+  lens = camera_of(tab)
+  var pixels = List<TestColor>()
+  for line in lines {
+    for point in [line.points[0], line.points[line.points.size - 1]] {
+      (x, y) = lens.to_screen(F64(point.x), F64(point.y))
+      for step in -3..=3 { pixels.push(tab.color_at(css("#dust"), x + F64(step), y)) }
+    }
+  }
+
+  pixels
+}
+
+// Where grains pile up they're white, so this goes by the pixels at their edges.
+fn is_painted_in(tab: BrowserTab, lines: [Line], tint: Tint) -> Bool {
+  (red, green, blue) = rgb(tint)
+  edges = pixels_at(tab, lines).filter(pixel => 60 <= pixel.a < 255)
+  not edges.is_empty()
+    and edges.all(it => (it.r - red).abs() + (it.g - green).abs() + (it.b - blue).abs() < 20)
+}
+
+const love = "I <3 YOU"
+
+fn shows_love_in(tab: BrowserTab, tint: Tint) -> Bool {
+  shows_tints(tab, [tint]) and is_painted_in(tab, lines_for(love), tint) and is_stopped_at(tab, 1)
+}
+
+fn open_with_love() -> BrowserTab {
+  tab = open_page()
+  type_words(tab, love)
+  expect shows_love_in(tab, :gold)
+  tab
+}
+
+test "a message's grains, pin and card take a color, as one step, and its own color is no step" {
+  set_time_limit(120s)
+  tab = open_with_love()
+  light = pixels_at(tab, lines_for(love)).map(pixel => pixel.a)
+  choose_color(tab, :rose)
+  expect shows_love_in(tab, :rose) and pixels_at(tab, lines_for(love)).map(it => it.a) == light
+  tab.click("Undo")
+  expect shows_love_in(tab, :gold)
+
+  // Nor does it end the redos.
+  choose_color(tab, :gold)
+  tab.click("Redo")
+  expect shows_love_in(tab, :rose)
+  choose_color(tab, :rose)
+  expect shows_love_in(tab, :rose)
+  tab.click("Undo")
+  expect shows_love_in(tab, :gold)
+}
+
+test "a color comes back after a reload and in a link, and the next message is gold" {
+  set_time_limit(120s)
+  tab = open_with_love()
+  choose_color(tab, :rose)
+  var saved = Rings()
+  saved.write(0, lines_for(love), caption: "I ♥ YOU", tint: :rose)
+  expect tab.stored(:unsent, "rings") == "\"{pack(saved)}\""
+
+  tab.set_reduced_motion(true)
+  tab.reload()
+  wait(400ms)
+  expect shows_love_in(tab, :rose)
+  tab.click("Share")
+  tab.visit("/#{tab.copied()?.cut('#').1 else ""}")
+  expect shows_love_in(tab, :rose)
+  tab.press_in("Go to my own", "enter")
+  type_words(tab, "SAM")
+  expect shows_tints(tab, [:rose, :gold]) and tab.is_visible("Show “SAM”")
+}
+
+test "a keyboard chooses a color, which stays with its message through Play as written and Undo" {
+  set_time_limit(120s)
+  tab = open_with_the_four()
+  tab_to(tab, "Show “MARRY”")
+  tab.press("enter")
+  tab_to(tab, color_button)
+  for key in ["enter", "end", "up", "enter"] { tab.press(key) }
+  expect shows_tints(tab, [:gold, :ice, :mint, :lilac]) and tab.is_focused(color_button)
+  expect order_of_play(tab) == the_four and suggests(tab, 55)
+
+  tab_to(tab, "Play as written")
+  tab.press("enter")
+  expect order_of_play(tab) == the_four_as_written
+  expect shows_tints(tab, [:gold, :ice, :lilac, :mint])
+  for _ in 0..2 { tab.press("ctrl+z") }
+  expect order_of_play(tab) == the_four and is_stopped_at(tab, 90)
+  expect shows_tints(tab, [:gold, :ice, :mint, :rose])
+}
+
+test "a drawing is named for its new color, and more ink has it under the pen and after" {
+  tab = open_page()
+  draw_bar(tab, -100)
+  choose_color(tab, :ember)
+  expect tab.name_of(css(".show")) == "Show the ember drawing"
+  point_to(tab, 100, 220)
+  tab.pointer_down()
+  point_to(tab, 100, 340)
+  expect is_painted_in(tab, [bar(100)], :ember)
+  tab.pointer_up()
+  expect is_painted_in(tab, [bar(-100), bar(100)], :ember) and shows_tints(tab, [:ember])
+}
+
+test "each swatch has its name, the present one is ticked, and one that's in use says so" {
+  tab = open_page()
+  draw_bar(tab, 0)
+  type_words(tab, "HI")
+  expect tab.attribute(color_button, "aria-description") == "ice blue"
+  tab.click(color_button)
+  for place, name in ["gold", "ice blue", "rose", "mint", "lilac", "ember"] {
+    choice = ".choice:nth-child({place + 1})"
+    (red, green, blue) = rgb(Tint.all[place])
+    expect tab.name_of(css(choice)) == name and tab.is_checked(css(choice)) == (place == 1)
+    expect tab.attribute(css("{choice} .swatch"), "style")
+      == "background-color: rgb({red}, {green}, {blue});"
+    expect tab.is_visible(css("{choice} svg")) == (place == 1)
+  }
+
+  expect tab.count(role(:menuitemradio)) == 6
+  expect tab.texts(css(".choice small")) == ["trades with the gold drawing"]
+  expect tab.attribute("gold", "aria-description") == "trades with the gold drawing"
+}
