@@ -208,13 +208,17 @@ pub fn recolor(moment: Moment, tint: Tint) {
   former = @rings.message_at(moment)?.tint else return
   if @shows_samples or tint == former { return }
   @rings.recolor(moment, tint)
-  for edit seal in @sealed { seal.tint = seal.tint.after_trade(former, tint) }
-  commit(followed_at: moment)
+  commit(followed_at: moment, traded: (former, tint))
 }
 
-// Follows each change to the rings, and makes it one step for Undo.
-fn commit(followed_at: Moment? = none) {
+// Follows each change to the rings, and makes it one step for Undo. If two tints were `traded`, the
+// seals follow their messages, but only once the step has them as they were.
+fn commit(followed_at: Moment? = none, traded: (Tint, Tint)? = none) {
   @history.record(kept_version())
+  if traded is some((from, to)) {
+    for edit seal in @sealed { seal.tint = seal.tint.after_trade(from, to) }
+  }
+
   @followed = @rings.messages.find_where(message => message.moment == followed_at)
   keep_rings()
 }

@@ -2,11 +2,11 @@ import test_tabs { BrowserTab, TestColor, css, open_blank_tab, role, wait }
 import ./ink { Line }
 import ./lettering { lines_for }
 import ./packing { pack }
-import ./rings { Rings }
+import ./rings { Rings, rings_with_spokes }
 import ./visitor {
-  bar, camera_of, choose_color, color_button, draw_bar, is_stopped_at, open_page,
-  open_with_the_four, order_of_play, point_to, suggests, tab_to, the_four, the_four_as_written,
-  type_words,
+  address_of, bar, camera_of, choose_color, color_button, draw_bar, is_stopped_at, moment_field,
+  open_page, open_still, open_with_the_four, order_of_play, point_to, rings_with_bar, says_unsent,
+  shows_bar, suggests, tab_to, the_four, the_four_as_written, type_words,
 }
 
 with test_tabs
@@ -157,4 +157,113 @@ test "each swatch has its name, the present one is ticked, and one that's in use
   expect tab.count(role(:menuitemradio)) == 6
   expect tab.texts(css(".choice small")) == ["trades with the gold drawing"]
   expect tab.attribute("gold", "aria-description") == "trades with the gold drawing"
+}
+
+test "a color on a link's rings is a reply, and gives away no hidden message" {
+  tab = open_still(rings_with_spokes([20, 60, 100]))
+  own = "\"{pack(rings_with_bar(100))}\""
+  tab.store(:unsent, "rings", own)
+  for tint in [Tint.mint, :gold] {
+    choose_color(tab, tint)
+    expect shows_tints(tab, [tint, :ice, :rose]) and tab.texts(css(".show")) == ["", "?", "?"]
+    expect says_unsent(tab) == (tint == :mint) and tab.stored(:unsent, "rings") == own
+  }
+}
+
+// The hidden one comes first in time, which is where Undo would otherwise stop.
+test "trading colors with a hidden message leaves it hidden, through Undo and Redo" {
+  var rings = rings_with_spokes([20, 100])
+  rings.write(60, lines_for("SECRET"), caption: "SECRET")
+  tab = open_still(rings)
+  tab.click("Show the hidden ice blue message")
+  tab.click(color_button)
+  expect tab.has_text("rose", "trades with the hidden rose message")
+  tab.click("rose")
+  for button in ["Undo", "Redo"] {
+    expect tab.texts(css(".show")) == ["", "?", ""]
+    tab.click("Show the gold drawing")
+    tab.click(button)
+    expect is_stopped_at(tab, 101) and tab.texts(css(".show")) == ["", "?", ""]
+    expect shows_tints(
+      tab,
+      if button == "Undo" { [:gold, :rose, :ice] } else { [:gold, :ice, :rose] },
+    )
+  }
+}
+
+test "a message that gathered in a traded color is still shown once the trade is undone" {
+  tab = open_still(rings_with_spokes([20, 60, 100]))
+  choose_color(tab, :ice)
+  choose_color(tab, :rose)
+  tab.click("Show the hidden ice blue message")
+  for button in ["Undo", "Undo", "Redo", "Redo"] {
+    tab.click(button)
+    expect tab.texts(css(".show")) == ["", "?", ""] and is_stopped_at(tab, 21)
+  }
+}
+
+test "a hidden message that's recolored on the way to it is shown when it gathers, and not before" {
+  tab = open_page(address: address_of(rings_with_spokes([20, 80])))
+  tab.click("Show the hidden ice blue message")
+  choose_color(tab, :gold)
+  expect shows_tints(tab, [:ice, :gold]) and tab.texts(css(".show")) == ["?", "?"]
+  wait(4s)
+  expect tab.texts(css(".show")) == ["?", ""] and is_stopped_at(tab, 81)
+}
+
+test "a menu that's opened on a link's rings doesn't follow the visitor Back to their own" {
+  tab = open_page()
+  tab.set_reduced_motion(true)
+  own = "\"{pack(rings_with_bar(0))}\""
+  tab.store(:unsent, "rings", own)
+  tab.visit(address_of(rings_with_bar(0)))
+  tab.press_in(color_button, "enter")
+  tab.press("end")
+  expect tab.is_focused("ember")
+  tab.back()
+  tab.press("enter")
+  expect shows_tints(tab, [:gold]) and tab.stored(:unsent, "rings") == own
+}
+
+test "another tab's save closes the menu, and that tab's color shows here" {
+  (first, second) = (open_page(), open_page())
+  first.set_reduced_motion(true)
+  draw_bar(second, 0)
+  wait(400ms)
+  first.click(color_button)
+  expect first.count(role(:menu)) == 1
+  choose_color(second, :lilac)
+  wait(400ms)
+  expect first.count(role(:menu)) == 0 and shows_tints(first, [:lilac])
+}
+
+test "keys in the menu aren't the page's shortcuts, and Escape chooses nothing" {
+  tab = open_still(rings_with_bar(0))
+  tab.press_in(color_button, "space")
+  for key in ["m", "i", "n"] { tab.press(key) }
+  expect tab.is_focused("mint")
+  tab.press("escape")
+  expect tab.is_disabled("Undo") and tab.is_focused(color_button) and is_stopped_at(tab, 6)
+  for key in ["space", "end", "space"] { tab.press(key) }
+  expect shows_tints(tab, [:ember]) and is_stopped_at(tab, 6)
+}
+
+test "a moment that's been typed is taken as the menu opens, and the color goes to that message" {
+  tab = open_still(rings_with_spokes([20, 60]))
+  tab.type(moment_field, "61")
+  choose_color(tab, :ember)
+  expect shows_tints(tab, [:ice, :ember]) and is_stopped_at(tab, 61)
+}
+
+test "a color that's chosen in the middle of a line keeps the line, as a step of its own" {
+  tab = open_still(rings_with_bar(0))
+  point_to(tab, 100, 220)
+  tab.pointer_down()
+  point_to(tab, 100, 340)
+  tab.press_in(color_button, "enter")
+  for key in ["end", "enter"] { tab.press(key) }
+  tab.pointer_up()
+  expect is_painted_in(tab, [bar(0), bar(100)], :ember)
+  tab.click("Undo")
+  expect shows_bar(tab, 100) and is_painted_in(tab, [bar(0), bar(100)], :gold)
 }
