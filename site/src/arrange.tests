@@ -226,6 +226,7 @@ test "in a window of any shape, the controls fit, and move nothing as they come 
       expect boxes.count(other => other.overlaps(box)) == 1
     }
 
+    expect tab.bounding_box("Words to write").width >= 120.0
     expect not tab.overflows_horizontally(
       css("html, .controls, .controls :is(button, input), .order")
     )

@@ -67,8 +67,13 @@
   .new { padding-inline: 0.6rem }
 }
 
-/* The legend is too long to fit beside the Play button, so it runs under it. */
+/* The legend is too long to fit beside the Play button, so it runs under it. The box for typing
+   gets what room its neighbors can spare. */
 @media (max-width: 24rem) {
+  .new, .words button { padding-inline: 0.4rem; font-size: 0.8rem }
+  .new :global(svg) { display: none }
+  .words { gap: 0.4rem }
+  .words input { padding-inline: 0.5rem }
   .play { grid-row: auto }
   .transport > :global(.legend) { grid-column: 1 / -1; gap: 0 }
 }

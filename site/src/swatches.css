@@ -4,6 +4,7 @@
 
 .choice { max-width: 18rem; min-height: 2.25rem; white-space: nowrap }
 .choice .swatch { width: 1.5rem; height: 1.5rem }
+.choice :global(svg) { margin: 0 }
 .choice small { min-width: 0; overflow: hidden; text-overflow: ellipsis; color: var(--dim) }
 
 /* The tick is on the swatch, so the look's would be a second one. */

@@ -4,9 +4,9 @@ import ./lettering { lines_for }
 import ./packing { pack }
 import ./rings { Rings, rings_with_spokes }
 import ./visitor {
-  address_of, bar, camera_of, choose_color, color_button, draw_bar, is_stopped_at, moment_field,
-  open_page, open_still, open_with_the_four, order_of_play, point_to, rings_with_bar, says_unsent,
-  shows_bar, suggests, tab_to, the_four, the_four_as_written, type_words,
+  address_of, bar, camera_of, choose_color, color_button, draw_bar, is_stopped_at, lies_within,
+  moment_field, open_page, open_still, open_with_the_four, order_of_play, point_to, rings_with_bar,
+  says_unsent, shows_bar, suggests, tab_to, the_four, the_four_as_written, type_words,
 }
 
 with test_tabs
@@ -266,4 +266,48 @@ test "a color that's chosen in the middle of a line keeps the line, as a step of
   expect is_painted_in(tab, [bar(0), bar(100)], :ember)
   tab.click("Undo")
   expect shows_bar(tab, 100) and is_painted_in(tab, [bar(0), bar(100)], :gold)
+}
+
+// The picture's heights are those that it had before there was a choice of color.
+test "on a phone, a finger chooses each color, nothing moves, and there's room to type" {
+  set_time_limit(120s)
+  (width, height, picture_height) = each((320, 480, 290.2), (844, 390, 241.7))
+  tab = open_blank_tab()
+  tab.add_touch_screen()
+  tab.resize(width, height)
+  tab.set_frame_rate(5)
+  tab.visit("/")
+  wait(400ms)
+  picture = tab.bounding_box(css(".stage"))
+  expect picture.width == F64(width) and picture.height >= picture_height
+  fixed = css(".stage, .timeline, .words input")
+  places = tab.bounding_boxes(fixed)
+  expect tab.bounding_box("Words to write").width >= 120.0
+
+  tab.tap("Show “HELLO, EARTH”")
+  expect tab.is_visible("Play") and not tab.is_visible(color_button)
+  tab.type("Words to write", "HI")
+  tab.tap("Write")
+  for tint in Tint.all[1..] {
+    tab.tap(color_button)
+    expect tab.bounding_boxes(css(".choice")).count(box => lies_within(box, width, height)) == 6
+    expect tab.bounding_boxes(fixed) == places
+    tab.tap(tint.label)
+    expect shows_tints(tab, [tint]) and tab.bounding_boxes(fixed) == places
+  }
+}
+
+test "in a window of any shape, all six swatches are in view, even beside the longest words" {
+  set_time_limit(120s)
+  tab = open_still(rings_with_spokes([1, 2, 3, 4, 5]))
+  type_words(tab, "W".repeat(28))
+  tab.click("Show the gold drawing")
+  for (width, height) in [(320, 480), (385, 497), (559, 480), (561, 480), (705, 497), (844, 390)] {
+    tab.resize(width, height)
+    tab.click(color_button)
+    boxes = tab.bounding_boxes(css(".choice"))
+    expect boxes.count(box => lies_within(box, width, height) and box.height >= 30.0) == 6
+    expect not tab.overflows_horizontally(css("html, [role=menu], .choice"))
+    tab.press("escape")
+  }
 }
