@@ -31,6 +31,9 @@
   text-align: center;
 }
 
+/* A dragged pin's number takes its place. */
+.dock:has(:global(.aim)) .hint { visibility: hidden }
+
 /* The window alone sets the timeline's width, or its bars would slide as the legend changed. */
 .transport { display: grid; grid-template-columns: auto minmax(0, 1fr); align-items: center; gap: 0.35rem 1.25rem }
 .play { grid-row: span 2; width: 6.75rem; height: 2.75rem; border-radius: 2rem; font-size: 1rem }
@@ -83,6 +86,11 @@
   .dock { gap: 0.2rem; padding-bottom: 0.3rem }
   .hint { display: none }
   .desk { --row: 2.25rem; row-gap: 0.2rem }
+}
+
+/* With no hint between them, a dragged pin's number would pass under the notice. */
+@media (max-height: 31rem) and (max-width: 44rem) {
+  .dock:has(:global(.aim)) .unsent { translate: 0 -2.1rem }
 }
 
 @media (max-height: 22rem) {

@@ -1,12 +1,12 @@
-import test_tabs { BrowserTab, css }
+import test_tabs { BrowserTab, css, open_blank_tab, wait }
 import ./lettering { lines_for }
 import ./packing { pack }
 import ./rings { rings_with_spokes }
 import ./timeline { click_bar, moments_under }
 import ./visitor {
-  across_to, address_of, carry_pin, drag_pin, has_ink, is_stopped_at, open_page, open_still,
-  open_with_the_four, order_of_play, point_above, rings_with_bar, says_unsent, suggests,
-  the_four_as_written,
+  across_to, address_of, carry_pin, drag_pin, has_ink, is_stopped_at, lies_within, open_page,
+  open_still, open_with_the_four, order_of_play, point_above, rings_with_bar, says_unsent, suggests,
+  the_four_as_written, type_words,
 }
 
 with test_tabs
@@ -110,6 +110,55 @@ test "a second finger on another pin doesn't spoil the first one's drag" {
   tab.finger_up(finger: 2)
   tab.finger_up()
   expect order_of_play(tab) == "the hidden ice blue message 61, the gold drawing 100"
+}
+
+// Whether the number on the dragged pin is in view, and clear of all other words.
+fn is_aim_legible(tab: BrowserTab, moment: Int, width: Int, height: Int) -> Bool {
+  aim = tab.bounding_box(css(".aim"))
+  words = tab.bounding_boxes(css("h1, .tools, .guest, .unsent p, .legend, .desk"))
+  tab.texts(css(".aim")) == ["{moment}"]
+    and lies_within(aim, width, height)
+    and not tab.is_visible(css(".hint"))
+    and not words.any(box => box.overlaps(aim))
+}
+
+test "the hint makes way for a dragged pin's number, and is back when the drag ends" {
+  tab = open_page()
+  tab.resize(1280, 800)
+  type_words(tab, "HI")
+  hint = "This message gathers here. Add to it, or press Play to let it go."
+  places = tab.bounding_boxes(css(".stage, .timeline"))
+  expect tab.is_visible(hint)
+  carry_pin(tab, 1, 60)
+  expect is_aim_legible(tab, 60, 1280, 800)
+  expect tab.bounding_boxes(css(".stage, .timeline")) == places
+  if each(true, false) { tab.pointer_up() } else { tab.press("escape") }
+  expect tab.is_visible(hint)
+}
+
+test "a dragged pin's number is clear of what's said on a link's rings too" {
+  set_time_limit(120s)
+
+  // A touch screen has larger buttons, which push the way home down.
+  tab = open_blank_tab()
+  tab.add_touch_screen()
+  tab.set_frame_rate(5)
+  tab.set_reduced_motion(true)
+  tab.visit(address_of(rings_with_bar(0)))
+  wait(400ms)
+  drag_pin(tab, 6, 30)
+  for (width, height) in [(320, 480), (320, 497), (703, 495), (705, 495), (705, 497), (844, 390)] {
+    tab.resize(width, height)
+    carry_pin(tab, 30, 30)
+    for moment in [1, 60, 127] {
+      point_above(tab, moment)
+      expect is_aim_legible(tab, moment, width, height) and says_unsent(tab)
+    }
+
+    tab.press("escape")
+    tab.pointer_up()
+    expect tab.is_visible("Go to my own")
+  }
 }
 
 type Interruption = link | back | way_home | same_link | own_tab_saves | guest_tab_saves | undo

@@ -14,6 +14,9 @@
 @media (max-height: 31rem) and (min-width: 35rem) {
   .tools { flex-wrap: wrap; justify-content: end; width: 6.5rem }
   .guest { width: 6.5rem }
+
+  /* There it's in the path of a dragged pin's number. */
+  :root:has(:global(.aim)) .guest { visibility: hidden }
 }
 
 /* A second line would reach the timeline. */
