@@ -2,16 +2,17 @@ import random
 import test_tabs { BrowserTab, css, open_blank_tab, wait }
 import ./rings { rings_with_spokes }
 import ./scatter { plain_scatter }
+import ./swatches { shows_tints }
 import ./timeline { moments_under }
 import ./visitor {
-  bar, drag_pin, draw_bar, go_to_moment, move_by_field, open_page, open_still, point_to,
-  rings_with_bar, says_unsent, shows_bar,
+  bar, choose_color, drag_pin, draw_bar, go_to_moment, move_by_field, open_page, open_still,
+  point_to, rings_with_bar, says_unsent, shows_bar,
 }
 
 with test_tabs
 
-// A whole copy of the rings, for one step of Undo. If the step was a move, `followed` is the place
-// in the order of writing of the message that it stopped at.
+// A whole copy of the rings, for one step of Undo. If the step was a move or a color, `followed` is
+// the place in the order of writing of the message that it stopped at.
 data Snapshot { rings: Rings, followed: Int? }
 
 // What a visitor expects of the page.
@@ -54,6 +55,20 @@ fn Model.move(edit self, from: Moment, to: Moment) {
   if moments.find(to) is some(other) { moments[other] = from }
   moments[place] = to
   @arrange(moments, place)
+}
+
+// Writes each message afresh, with the paused one in a new color, which no other may keep.
+fn Model.recolor(edit self, tint: Tint) {
+  place = @moments_as_written().find(@now) else panic("there's a message there")
+  var tints = @rings.messages.map(message => message.tint), changed = Rings()
+  if tints.find(tint) is some(other) { tints.swap(place, other) } else { tints[place] = tint }
+  for at, it in @rings.messages {
+    changed.write(it.moment, it.lines, caption: it.caption, tint: tints[at]) catch _ {
+      panic("it fitted before")
+    }
+  }
+
+  if changed != @rings { @change_to(changed, followed: place) }
 }
 
 // Any of the messages' moments, if there are some.
@@ -100,6 +115,7 @@ type Step =
   | enter(choice: Size, to: Moment)
   | trade(choice: Size, way: Int)
   | play_as_written
+  | recolor(Tint)
 
 // Writing is the likeliest, so that the rings fill up.
 fn any_step(edit rng: random.Rng) -> Step {
@@ -196,6 +212,10 @@ fn take_step(tab: BrowserTab, edit model: Model, step: Step) {
       tab.click("Play as written")
       model.arrange(dealt, 0)
     }
+    :recolor(tint) => if model.rings.is_taken(model.now) {
+      choose_color(tab, tint)
+      model.recolor(tint)
+    }
 
     // Empty rings would open with the greeting, which has tests of its own.
     :reload => if model.rings.moments().first() is some(first) {
@@ -277,6 +297,62 @@ test "after each step of a long visit of arranging, the page has what a plain mo
   }
 
   expect moves >= 15
+}
+
+// It seldom leaves the paused message, so that a link's others stay hidden for a long time.
+fn any_step_with_colors(edit rng: random.Rng, model: Model) -> Step {
+  paused =
+    model.moments_as_written().find(model.now) else return :go_to(model.pick(rng.below(6)) else 0)
+  match rng.below(20) {
+    0..=7 => :recolor(Tint.all[rng.below(6)])
+    8..=12 => :undo
+    13..=15 => :redo
+    16 => :trade(paused, 2 * rng.below(2) - 1)
+    17 => :erase(model.rings.moments().count(moment => moment < model.now))
+    18 => :type_words("I")
+    else => :go_to(model.pick(rng.below(6)) else 0)
+  }
+}
+
+test "after each step of a long visit of recoloring, the colors and hidden cards are a plain model's" {
+  set_time_limit(300s)
+
+  // The model knows a hidden message by its words.
+  var start = Rings(), unseen: List<Text> = ["A", "B", "C", "D", "E"]
+  for place, words in unseen {
+    start.write([90, 0, 40, 126, 20][place], [bar(0)], caption: words)
+  }
+
+  (is_link, own) = (each(false, true), "\"{pack(start)}\"")
+  tab = open_still(start)
+  tab.store(:unsent, "rings", own)
+  if not is_link {
+    tab.click("Go to my own")
+    unseen.clear()
+  }
+
+  var model = Model { rings: start, now: 0, link: if is_link { pack(start) } else { none } }
+  var rng = random.new(if is_link { 5 } else { 6 }), recolorings = 0
+  for _ in 0..70 {
+    (step, steps_before) = (any_step_with_colors(edit rng, model), model.past.size)
+    unseen.retain(words => words != model.rings.message_at(model.now)?.caption)
+    take_step(tab, edit model, step)
+    unseen.retain(words => words != model.rings.message_at(model.now)?.caption)
+    if step is :recolor(_) { recolorings += model.past.size - steps_before }
+
+    in_order = model.rings.in_order_of_play()
+    expect shows_tints(tab, in_order.map(message => message.tint))
+    expect tab.texts(css(".show")).map(card => card == "?")
+      == in_order.map(it => unseen.has(it.caption))
+    expect tab.value("Moment in the cycle") == "{model.now + 1}"
+    expect tab.is_disabled("Undo") == model.past.is_empty()
+    expect tab.is_disabled("Redo") == model.future.is_empty()
+    expect says_unsent(tab) == model.is_unsent()
+    expect tab.address().ends_with(pack(model.rings)) == is_link
+    expect tab.stored(:unsent, "rings") == if is_link { own } else { "\"{pack(model.rings)}\"" }
+  }
+
+  expect recolorings >= 15 and unseen.is_empty() != is_link
 }
 
 test "words that are typed while the rings play go to the suggested moment" {
