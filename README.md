@@ -61,11 +61,15 @@ These are proved:
   one that was there gets its old one, and the rest keep their own. Play as written uses the same
   moments, gives them out in the order of writing, and changes something just when they weren't in
   that order. That a drag, a button or the field asks for the right move is only tested.
+- **Choosing a color changes only colors.** Every message keeps its words, grains, moment and place in
+  the order of writing. The chosen one gets the color that was asked for, one that had it gets the old
+  one, and the rest keep their own. That a swatch asks for the right color, and that the grains, the
+  pin and the card then show it, is only tested.
 - **A new message comes last in the order of writing,** and more ink or an erasure leaves the others
   in their order.
-- **Saved rings and links read back exactly,** grain for grain and in their order of writing, in the
-  same version of the page. Writing and reading them never panics, whatever a link holds. A link
-  that's accepted keeps the limits above, and lists no moment twice.
+- **Saved rings and links read back exactly,** grain for grain, in their colors and in their order of
+  writing, in the same version of the page. Writing and reading them never panics, whatever a link
+  holds. A link that's accepted keeps the limits above, and lists no moment twice.
 
 The proofs stop at the functions that hold these rules. They take for granted that two helpers
 return: the one for a lane's exact speed, and the one for the dust in a piece of a line.
@@ -80,14 +84,16 @@ These are only tested:
   down to each grain, and is opened from the address and from the browser's storage. Another shows
   that such a link counts as written in its order of play.
 - That a card is hidden only on rings that came by link. Each page test checks that after every event.
-  That it stays hidden through moves, Undo and Redo has tests of its own.
+  That it stays hidden through moves, colors, Undo and Redo has tests of its own.
 - That the other messages are dim while one is gathered, and that their light never jumps. The figure
   that it follows is proved to be 0 then, and the tests read the canvas.
 - Dragging by mouse and by finger, and each way of abandoning a drag. No real phone has been tried.
 - That the cards and a message's controls fit on both sides of each change of layout, and move nothing.
+- Choosing a color by mouse, finger and keyboard, that the swatches fit, and the typing box's width.
+- That a dragged pin's number is clear of other words, from 320 by 480 upward and at 844 by 390.
 - That messages outlast a browser that's killed a few seconds after they're written (test/crash.py).
 - That nothing done on a link's rings changes your own, even if the link is left in mid-line, in
-  mid-drag, or with a moment half typed.
+  mid-drag, with a moment half typed, or with the colors open.
 - That the notice about an unsent reply shows just when it should, even while the clipboard is slow
   (test/slow_copy.py), and that it covers no control in windows from 320 by 256 upward. It's in a
   status region, but no screen reader has been tried.
@@ -104,8 +110,8 @@ These are only tested:
   more than move.
 - All that the page shows and does. The tests read the canvas, and see a drawing scatter and come back
   with the same pixels, and each of six messages rest in turn. Long visits of writing, arranging,
-  erasing, undoing and reloading, on your own rings and on a link's, are compared with a plain model.
-  The dialog for a link that won't copy is tested with a stand-in for the clipboard.
+  recoloring, erasing, undoing and reloading, on your own rings and on a link's, are compared with a
+  plain model. The dialog for a link that won't copy is tested with a stand-in for the clipboard.
 
 ## What was decided
 
@@ -124,13 +130,15 @@ These are only tested:
   for Undo, or none if the message has that color, and on a link's rings it's a reply. The greeting
   can't be recolored. A new message still takes the first color that's unused.
 - Each swatch has its name, and the present one is ticked. They fit from 320 by 480 upward and at 844
-  by 390, and float over the page, so they move nothing and take no room from the picture.
+  by 390, and float over the page, so they move nothing and take no room from the picture. They close
+  when one is chosen, or the rings change.
 - Undo and Redo of a move or a color follow the message that it was for, and so give no hidden one away.
 - A pin is held by its head, since the bars under it still choose a moment. Where heads overlap, the
   nearest is taken. Pressing one goes to its message, and a drag past either end stops at 1 or 127.
 - A drag is abandoned by Escape, a cancelled touch, following or leaving a link, another tab's save, or
   any other change to the rings, such as Undo.
-- The hint is hidden while a pin is dragged, since the pin's number takes its place.
+- The hint is hidden while a pin is dragged, since the pin's number takes its place. In a low window,
+  a link's notice rises out of its way, and if it's wide, "Go to my own" is hidden till the drag ends.
 - Earlier and Later don't wrap. The field takes a whole number from 1 to 127, on Enter or when it's
   left, and refuses anything else with a reason. Escape, or a line that's begun, drops what was typed.
 - From 320 pixels wide upward, all six cards are in view, and each picture is at least 36 pixels wide.
@@ -183,9 +191,9 @@ It's all in site/src. proofs/found holds hints that `stet prove` keeps for its s
 | Typed words, and the saved form | alphabet, lettering, samples, format, packing, reader |
 | The picture | camera, saturn, backdrop, dust, noise |
 | The state | session, clock, pen, keeping |
-| The views | app, stage, dock, timeline, pins, shelf, arrange, toolbar, help |
+| The views | app, stage, dock, timeline, pins, shelf, arrange, swatches, toolbar, help |
 
-It uses Stet's look, icons, dialog, toasts, tooltips, shortcuts, extra/undo, and for the pins
+It uses Stet's look, icons, dialog, menus, toasts, tooltips, shortcuts, extra/undo, and for the pins
 extra/sortable/dragging. It leaves extra/sortable's lists, which slide the other rows along, where a
 pin goes to any of 127 places and trades with just one. It also leaves extra/gestures, which is for
 panning and zooming, and holds back the start of a drag in case it's a tap, where a pen needs every
