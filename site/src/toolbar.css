@@ -16,7 +16,7 @@
   .guest { width: 6.5rem }
 
   /* There it's in the path of a dragged pin's number. */
-  :root:has(:global(.aim)) .guest { visibility: hidden }
+  :global(header:has(~ .dock .aim)) .guest { visibility: hidden }
 }
 
 /* A second line would reach the timeline. */
