@@ -248,6 +248,16 @@ test "keys in the menu aren't the page's shortcuts, and Escape chooses nothing" 
   expect shows_tints(tab, [:ember]) and is_stopped_at(tab, 6)
 }
 
+test "a press on the rings closes the menu, and leaves no ink" {
+  tab = open_still(rings_with_bar(0))
+  tab.click(color_button)
+  (x, y) = camera_of(tab).to_screen(-100.0, 280.0)
+  tab.point_at(css(".floating-backdrop"), x, y)
+  tab.pointer_down()
+  tab.pointer_up()
+  expect tab.count(role(:menu)) == 0 and tab.is_disabled("Undo")
+}
+
 test "a moment that's been typed is taken as the menu opens, and the color goes to that message" {
   tab = open_still(rings_with_spokes([20, 60]))
   tab.type(moment_field, "61")
