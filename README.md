@@ -34,50 +34,50 @@ they do moments, and the swatch says so beforehand. Refusing would leave six mes
 
 ## The rules that it keeps
 
-These are proved:
+The rules below are proved of the functions that hold them. **The page's use of those functions is only
+tested:** that a pen, a drag, a button or a swatch asks for the right change, that the screen shows the
+answer, that each change is saved, and all of Undo and Redo.
 
 - **Every lane makes a whole number of turns in a cycle,** the one nearest its speed by Kepler's law,
   and **no outer lane turns faster than an inner one.** Lanes that are 8 apart always differ in speed.
 - **Each grain returns exactly** to where it was written, at its message's moment. It gets there by
   moving at its lane's speed at every tick, with no jump as the cycle ends.
-- **At its own moment a message is painted whole,** with as many streaks as it has grains, however
-  large it is and on any screen. Where a streak lands and how bright it is are only tested.
-- **A message is sheared at every moment but its own.** Any two of its grains whose lanes differ in
-  speed have slipped against each other by at least a 127th of a turn. That's why the number of
-  moments is a prime. That this scrambles words is only tested.
-- **There's always a moment to suggest. It's free, and the messages are no more scattered at any other
-  free one.** Scatter is how many of the rings' 960 patches each message touches, added up over the
-  messages.
-- **Playing never skips a message.** However slow a frame is, the clock lands on the very tick of
-  each moment that it's given, rests there, and then goes on. It rests nowhere else, and it starts
-  with no message between it and the first. That the page gives it every message's moment, and the
-  earliest as the first, is only tested.
-- **The rings hold at most six messages of 1 to 10,000 grains,** and no two share a moment or a tint.
-- **Lines are accepted just when they're within those limits and some ink lands on the rings.** Ink
-  that misses the rings counts toward the 10,000. The message keeps its old grains and gains the new
-  ones. Writing or erasing leaves the other messages as they were, and a refusal changes nothing.
-- **Arranging changes only when messages gather.** None is lost or copied, and each keeps its tint,
-  words, grains and place in the order of writing. A moved message gets the moment that was asked for,
-  one that was there gets its old one, and the rest keep their own. Play as written uses the same
-  moments, gives them out in the order of writing, and changes something just when they weren't in
-  that order. That a drag, a button or the field asks for the right move is only tested.
+- **At its own moment a message is painted whole,** with a streak for each grain, however large it is
+  and on any screen. Where a streak lands and how bright it is are only tested.
+- **At every other moment, grains that differ in speed have slipped apart,** by at least a 127th of a
+  turn. Ink that follows a lane may all have one speed, and then keeps its shape. That words are
+  scrambled is only tested.
+- **There's always a free moment to suggest, and the messages are no more scattered at any other free
+  one.** Scatter is how many of the rings' 960 patches each message touches, added up over the messages.
+- **Playing never skips a message.** However slow a frame is, the clock lands exactly on each message's
+  moment, rests there, and then goes on. It rests nowhere else. When the rings open playing, the first
+  message is the next to gather. That the page gives the clock the right moments is only tested.
+- **The rings hold at most six messages of 1 to 10,000 grains,** and no two share a moment or a color.
+- **Lines are accepted just when they're within those limits and some ink lands on the rings.** The
+  message keeps its old grains and gains the new ones, and refused lines change nothing. Ink that misses
+  the rings counts toward the 10,000. How much ink a line takes is only tested, and so is the pen's
+  keeping the part of a line that fits.
+- **Writing or erasing leaves the other messages as they were,** and in their order of writing. A new
+  message comes last in that order.
+- **Arranging changes only when messages gather.** None is lost or copied, and each keeps its color,
+  words, grains and place in the order of writing. A moved message gets the moment that was asked for.
+  If another was there, the two trade, and the rest stay where they are. Play as written deals out the
+  same moments in the order of writing, and changes nothing if they're in that order already.
 - **Choosing a color changes only colors.** Every message keeps its words, grains, moment and place in
-  the order of writing. The chosen one gets the color that was asked for, one that had it gets the old
-  one, and the rest keep their own. That a swatch asks for the right color, and that the grains, the
-  pin and the card then show it, is only tested.
-- **A new message comes last in the order of writing,** and more ink or an erasure leaves the others
-  in their order.
-- **Saved rings and links read back exactly,** grain for grain, in their colors and in their order of
-  writing, in the same version of the page. Writing and reading them never panics, whatever a link
-  holds. A link that's accepted keeps the limits above, and lists no moment twice.
+  the order of writing. The message gets the color that was asked for. If another had it, the two
+  trade, and the rest keep their own.
+- **The text of a save or a link reads back exactly,** grain for grain, with its colors and its order of
+  writing, in the same version of the page. Writing and reading it never panics, whatever a link holds.
+  A link that's accepted keeps the limits above, and lists no moment twice. That the browser keeps the
+  text is only tested.
 
-The proofs stop at the functions that hold these rules. They take for granted that two helpers
-return: the one for a lane's exact speed, and the one for the dust in a piece of a line.
+The proofs assume that two small calculations finish: a lane's exact speed, and the ink in a piece of a
+line.
 
-One rule is checked as the page runs, at each write: that a caption is under 256 bytes and no line is
-empty, since those couldn't be saved. The longest caption of each character is tested.
+One rule is checked as the page runs, at each write: that a message's typed words are under 256 bytes
+and no line is empty, since those couldn't be saved. The longest text of each character is tested.
 
-These are only tested:
+These are only tested too:
 
 - That lines and typed words become the right grains.
 - That links which were sent earlier still give the same grains. One link with six messages is pinned,
