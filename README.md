@@ -13,12 +13,6 @@ tried only in Chromium.
     stet prove           # proves the claims
     stet release         # writes the site to site/dist
 
-## An open question
-
-What should happen when a visitor chooses a color that another message has? The ticket for colors
-offers all six and doesn't say, and no two messages may share one. For now **the two trade colors,** as
-they do moments, and the swatch says so beforehand. Refusing would leave six messages with no choice.
-
 ## Using it
 
 - **Draw** on the rings, which stop under the pen, or **type** a message. Then press **Play**.
@@ -129,6 +123,7 @@ These are only tested too:
 - Choosing a color changes only colors, at once, and the rings stay paused where they are. It's one step
   for Undo, or none if the message has that color, and on a link's rings it's a reply. The greeting
   can't be recolored. A new message still takes the first color that's unused.
+- Choosing a color that another message has trades the two, and the swatch says so beforehand.
 - Each swatch has its name, and the present one is ticked. They fit from 320 by 480 upward and at 844
   by 390, and float over the page, so they move nothing and take no room from the picture. They close
   when one is chosen, or the rings change.
