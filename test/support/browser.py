@@ -24,10 +24,10 @@ class Site(http.server.SimpleHTTPRequestHandler):
 class Browser:
     """Opens the page in a Chromium of its own, which is killed at the end of the `with`."""
 
-    def __init__(self, profile, address):
+    def __init__(self, profile, address, flags=("--force-prefers-reduced-motion",)):
         chromium = os.environ.get("CHROME_PATH") or shutil.which("chromium")
         flags = ["--headless", "--no-sandbox", "--disable-background-networking",
-                 "--force-prefers-reduced-motion", "--remote-debugging-pipe"]
+                 "--remote-debugging-pipe", *flags]
         self.process = subprocess.Popen(
             ["sh", "-c", WITH_PIPES, "sh", chromium, *flags, f"--user-data-dir={profile}"],
             stdin=subprocess.PIPE, stdout=subprocess.PIPE, start_new_session=True)
@@ -42,11 +42,15 @@ class Browser:
         os.killpg(self.process.pid, signal.SIGKILL)
         self.process.wait()
 
-    def call(self, method, **params):
+    def send(self, method, **params):
+        """Doesn't wait for the answer, just as a hand doesn't wait for the page."""
         self.calls += 1
         command = {"id": self.calls, "method": method, "params": params, **self.tab}
         self.process.stdin.write(json.dumps(command).encode() + b"\0")
         self.process.stdin.flush()
+
+    def call(self, method, **params):
+        self.send(method, **params)
         while True:
             message = bytearray()
             while (byte := self.process.stdout.read(1)) != b"\0":
@@ -55,7 +59,7 @@ class Browser:
                 return reply
 
     def evaluate(self, code):
-        reply = self.call("Runtime.evaluate", expression=code, returnByValue=True)
+        reply = self.call("Runtime.evaluate", expression=code, returnByValue=True, awaitPromise=True)
         return reply.get("result", {}).get("result", {}).get("value")
 
     def wait_for(self, code, expected):
@@ -69,7 +73,7 @@ class Browser:
         self.evaluate("document.querySelector('.words input').focus()")
         self.call("Input.insertText", text=words)
         self.evaluate("document.querySelector('.words button').click()")
-        self.wait_for(f"{CARDS}.includes('Show “{words}”')", True)
+        self.wait_for(f"{CARDS}.includes('Show “{words}”')".replace("<3", "♥"), True)
 
 
 def serve_site():

@@ -1,0 +1,81 @@
+"""A visitor's window and hand, for the scripts in test/."""
+import contextlib
+import math
+import re
+import tempfile
+import time
+
+from support.browser import CARDS, Browser
+
+
+class Visit(Browser):
+    def box(self, selector):
+        return self.evaluate(f"document.querySelector('{selector}').getBoundingClientRect().toJSON()")
+
+    def click(self, selector):
+        self.evaluate(f"document.querySelector('{selector}').click()")
+
+    def slow_down(self, times):
+        self.call("Emulation.setCPUThrottlingRate", rate=times)
+
+    def settle(self):
+        self.evaluate("new Promise(done => requestAnimationFrame(() => setTimeout(done)))")
+
+    def lines_of(self, card):
+        """A message's lines, as its card draws them, in the rings' own coordinates."""
+        path = self.evaluate(f"""document.querySelector('[aria-label="Show {card}"] path')?.getAttribute('d')""")
+        return [[(int(x), int(y)) for x, y in re.findall(r"(-?\d+) (-?\d+)", line)]
+                for line in (path or "").split("M")[1:]]
+
+
+@contextlib.contextmanager
+def visit(page, width=1280, height=800, pixel_ratio=1, flags=()):
+    """Opens a new page, which is playing its greeting, on a screen that can be touched."""
+    with tempfile.TemporaryDirectory(ignore_cleanup_errors=True) as folder:
+        with Visit(folder, "about:blank", flags) as browser:
+            browser.call("Emulation.setDeviceMetricsOverride", width=width, height=height,
+                         deviceScaleFactor=pixel_ratio, mobile=width < 500)
+            browser.call("Emulation.setTouchEmulationEnabled", enabled=True)
+            browser.call("Page.navigate", url=page)
+            browser.wait_for(f"{CARDS}.length", 3)
+            yield browser
+
+
+class Camera:
+    """Where a place in the rings' plane is in the window."""
+
+    def __init__(self, browser):
+        stage = browser.box(".stage")
+        width, height = round(stage["width"]), round(stage["height"])
+        self.middle = complex(stage["x"] + width / 2, stage["y"] + height / 2)
+        self.squash = min(max(height / width, 0.46), 0.8)
+        self.scale = min(0.98 * width / 820, 0.95 * height / (820 * self.squash))
+
+    def to_window(self, x, y):
+        place = self.middle + complex(x, y * self.squash) * self.scale * math.e ** -0.09j
+        return place.real, place.imag
+
+
+class Hand:
+    """A "mouse", a "pen" or a "finger"."""
+
+    def __init__(self, browser, kind):
+        self.browser, self.kind = browser, kind
+
+    def report(self, step, place, wait=True):
+        send, (x, y) = self.browser.call if wait else self.browser.send, place
+        if self.kind == "finger":
+            kind = {"press": "touchStart", "move": "touchMove", "lift": "touchEnd"}[step]
+            send("Input.dispatchTouchEvent", type=kind, touchPoints=[{"x": x, "y": y, "id": 1}])
+        else:
+            kind = {"press": "mousePressed", "move": "mouseMoved", "lift": "mouseReleased"}[step]
+            send("Input.dispatchMouseEvent", type=kind, x=x, y=y, pointerType=self.kind,
+                 button="left", buttons=int(step != "lift"), clickCount=int(step != "move"))
+
+    def sweep(self, places, seconds):
+        """Presses at the first place, and moves through the rest on time, however the page lags."""
+        self.report("press", places[0], wait=False)
+        for place in places[1:]:
+            time.sleep(seconds / (len(places) - 1))
+            self.report("move", place, wait=False)
+        self.report("lift", places[-1], wait=False)
