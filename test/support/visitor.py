@@ -79,3 +79,17 @@ class Hand:
             time.sleep(seconds / (len(places) - 1))
             self.report("move", place, wait=False)
         self.report("lift", places[-1], wait=False)
+
+    def trace(self, places, is_page_busy):
+        """Presses at the first place, and lets go at the last with no move to it reported.
+
+        Either the page hears each move by itself, or it's busy until the hand has finished.
+        """
+        if is_page_busy:
+            self.browser.send("Runtime.evaluate",
+                              expression="for (const end = Date.now() + 250; Date.now() < end;);")
+        self.report("press", places[0], wait=not is_page_busy)
+        for place in places[1:-1]:
+            self.report("move", place, wait=not is_page_busy)
+        self.report("lift", places[-1])
+        self.browser.settle()
