@@ -45,3 +45,17 @@ pub fn Camera.shows_rings_at(self, point: Point) -> Bool {
   (x, y) = (F64(point.x), F64(point.y))
   F64(inner_radius) <= x.hypot(y) < F64(outer_radius) and not @is_behind_planet(x, y)
 }
+
+// A quick hand can cross the rings between one position and the next, so this looks at every lane's
+// width along the way.
+pub fn Camera.shows_rings_between(self, from: Point, to: Point) -> Bool {
+  steps = from.distance_to(to).ceil().to_int_clamped(1)
+  for step in 1..=steps {
+    along = F64(step) / F64(steps)
+    x = F64(from.x) + F64(to.x - from.x) * along
+    y = F64(from.y) + F64(to.y - from.y) * along
+    if @shows_rings_at(Point.nearest(x, y)) { return true }
+  }
+
+  false
+}

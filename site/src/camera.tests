@@ -25,3 +25,13 @@ test "the planet hides only the rings that are behind it" {
   expect camera.shows_rings_at(Point { x: 0, y: -350 })
   expect not camera.shows_rings_at(Point { x: 420, y: 0 })
 }
+
+test "a step meets the rings if it ends on them or crosses them, but not behind the globe" {
+  camera = Camera.fitting(1280.0, 620.0)
+  (center, near_side) = (Point { x: 0, y: 0 }, Point { x: 0, y: 200 })
+  expect camera.shows_rings_between(near_side, near_side)
+  expect camera.shows_rings_between(center, Point { x: 0, y: 450 })
+  expect not camera.shows_rings_between(center, center)
+  expect not camera.shows_rings_between(center, Point { x: 0, y: -200 })
+  expect not camera.shows_rings_between(Point { x: -300, y: 420 }, Point { x: 300, y: 420 })
+}

@@ -1,4 +1,5 @@
 // The line that's being drawn. It joins the rings when it's finished.
+import ./camera { Camera }
 import ./clock
 import ./ink { Line, Point }
 import ./rings { Message }
@@ -25,18 +26,18 @@ pub live wet_ink: Message? = if @stroke is some(stroke) {
 }
 
 // A second finger is ignored, so that it doesn't spoil the first one's line.
-pub fn press(pointer: Int, point: Point, is_on_rings: Bool) {
+pub fn press(pointer: Int, point: Point, camera: Camera) {
   lift(pointer)
   if @stroke is not none { return }
   @waiting[pointer] = point
-  move(pointer, point, is_on_rings)
+  move(pointer, point, camera)
 }
 
-pub fn move(pointer: Int, point: Point, is_on_rings: Bool) {
+pub fn move(pointer: Int, point: Point, camera: Camera) {
   if @stroke is some(stroke) {
     if stroke.pointer == pointer { draw(pointer, stroke.line.extended_to(point)) }
   } else if @waiting.get(pointer) is some(start) {
-    if is_on_rings {
+    if camera.shows_rings_between(start, point) {
       draw(pointer, Line { points: [start] }.extended_to(point))
     } else {
       @waiting[pointer] = point

@@ -4,6 +4,7 @@ import ./backdrop { paint_backdrop }
 import ./camera { Camera }
 import ./clock
 import ./dust { Frame, paint_ice, paint_ink }
+import ./hand { places_in }
 import ./pen
 import ./session
 
@@ -69,13 +70,19 @@ fn paint_glow(dust: HTMLCanvasElement) {
 
 fn press(event: PointerEvent) {
   if event.button != 0 { return }
-  point = @camera.to_plane(event.x, event.y)
-  pen.press(event.id, point, @camera.shows_rings_at(point))
+  pen.press(event.id, @camera.to_plane(event.x, event.y), @camera)
 }
 
 fn move(event: PointerEvent) {
-  point = @camera.to_plane(event.x, event.y)
-  pen.move(event.id, point, @camera.shows_rings_at(point))
+  (left, top) = (event.client_x - event.x, event.client_y - event.y)
+  for place in places_in(event.handle) {
+    pen.move(event.id, @camera.to_plane(place.x - left, place.y - top), @camera)
+  }
+}
+
+fn lift(event: PointerEvent) {
+  move(event)
+  pen.lift(event.id)
 }
 
 pub view Stage() {
@@ -86,7 +93,7 @@ pub view Stage() {
     on.mount={ResizeObserver(_ => measure(element)).observe(element)}
     on.pointerdown={press(event)}
     on.pointermove={move(event)}
-    on.pointerup={pen.lift(event.id)}
+    on.pointerup={lift(event)}
     on.pointercancel={pen.lift(event.id)}
     on.contextmenu={if pen.is_down { event.prevent_default() }}
   >

@@ -1,0 +1,17 @@
+// Where a finger, a mouse or a pen has been.
+import browser
+
+// A place in the window, in the page's pixels.
+pub data Place { x: F64, y: F64 }
+
+// Every place that a pointer's event reports, in order. While the page is busy, the browser gathers
+// many moves into one event, whose own position is only the last of them.
+pub fn places_in(handle: EventHandle) -> List<Place> {
+  event = browser.event_of(handle)?.as<browser.PointerEvent>()
+    else panic("this is for a pointer's handlers")
+
+  // Over plain HTTP the browser keeps those to itself, and a lift has none.
+  var moves = if event.supports("getCoalescedEvents") { event.get_coalesced_events() } else { [] }
+  if moves.is_empty() { moves.push(event) }
+  moves.map(move => Place { x: move.client_x, y: move.client_y })
+}
