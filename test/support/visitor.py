@@ -7,6 +7,11 @@ import time
 
 from support.browser import CARDS, Browser
 
+MOMENTS = r"""Object.fromEntries([...document.querySelectorAll('.show')].map(
+  card => [card.ariaLabel.slice(6, -1), +card.dataset.tip.match(/\d+/)]))"""
+NOW = r"+document.querySelector('.now').textContent.match(/\d+/)"
+AIM = "+document.querySelector('.aim')?.textContent || null"
+
 
 class Visit(Browser):
     def box(self, selector):
@@ -20,6 +25,11 @@ class Visit(Browser):
 
     def settle(self):
         self.evaluate("new Promise(done => requestAnimationFrame(() => setTimeout(done)))")
+
+    def above(self, moment):
+        """The place on the timeline that a pin's head has at this moment."""
+        strip = self.box(".timeline")
+        return strip["x"] + strip["width"] * (moment - 0.5) / 127, strip["y"] + 5
 
     def lines_of(self, card):
         """A message's lines, as its card draws them, in the rings' own coordinates."""
