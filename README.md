@@ -185,11 +185,12 @@ It's all in site/src. proofs/found holds hints that `stet prove` keeps for its s
 | The rules | lanes, orbit, ink, rings, scatter, player |
 | Typed words, and the saved form | alphabet, lettering, samples, format, packing, reader |
 | The picture | camera, saturn, backdrop, dust, noise |
-| The state | session, clock, pen, keeping |
+| The state | session, clock, hand, pen, keeping |
 | The views | app, stage, dock, timeline, pins, shelf, arrange, swatches, toolbar, help |
 
-It uses Stet's look, icons, dialog, menus, toasts, tooltips, shortcuts, extra/undo, and for the pins
-extra/sortable/dragging. It leaves extra/sortable's lists, which slide the other rows along, where a
-pin goes to any of 127 places and trades with just one. It also leaves extra/gestures, which is for
-panning and zooming, and holds back the start of a drag in case it's a tap, where a pen needs every
-point.
+It uses Stet's look, icons, dialog, menus, toasts, tooltips, shortcuts and extra/undo. It leaves
+extra/sortable's lists, which slide the other rows along, where a pin goes to any of 127 places and
+trades with just one. It leaves extra/sortable/dragging, which doesn't report every place that the
+pointer has been, so a drag by it depends on how many moves the page hears. It also leaves
+extra/gestures, which is for panning and zooming, and holds back the start of a drag in case it's a
+tap, where a pen needs every point.

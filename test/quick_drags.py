@@ -22,6 +22,16 @@ with visit(page) as browser:
     mouse.trace([browser.above(moment) for moment in [60, 80, 100]], is_page_busy=False)
     browser.wait_for(MOMENTS, {"HI": 100})
 
+    # A menu that opened in mid-drag would swallow the lift, and so may another window.
+    mouse.report("press", browser.above(100))
+    mouse.report("move", browser.above(30))
+    assert browser.evaluate("""!document.querySelector('.pin').dispatchEvent(
+      new MouseEvent('contextmenu', {bubbles: true, cancelable: true}))""")
+    browser.evaluate("dispatchEvent(new Event('blur'))")
+    browser.wait_for(AIM, None)
+    mouse.report("lift", browser.above(30))
+    browser.wait_for(MOMENTS, {"HI": 100})
+
 with visit(page, 390, 800) as browser:
     finger = Hand(browser, "finger")
     written = {"WILL": 1, "YOU": 17, "MARRY": 90, "ME?": 37}

@@ -4,6 +4,8 @@ import browser
 // A place in the window, in the page's pixels.
 pub data Place { x: F64, y: F64 }
 
+pub fn Place.distance_to(self, other: Place) -> F64 { (other.x - @x).hypot(other.y - @y) }
+
 // Every place that a pointer's event reports, in order. While the page is busy, the browser gathers
 // many moves into one event, whose own position is only the last of them.
 pub fn places_in(handle: EventHandle) -> List<Place> {

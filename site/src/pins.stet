@@ -1,14 +1,20 @@
 // The messages' pins on the timeline. A drag changes nothing until its pin is dropped.
 import page
-import extra/sortable/dragging
 import ./clock
+import ./hand { Place, places_in }
 import ./keeping
 import ./orbit { Moment, moment_count }
 import ./rings { after_trade }
 import ./session
 import ./timeline { along }
 
-data Flight { from: Moment, to: Moment }
+// A pointer that stays within this many pixels of where it was pressed hasn't dragged anything.
+const longest_slip = 4.0
+
+// A pointer that's down on a pin. `to` is none until it has become a drag.
+data Hold { pointer: Int, start: Place, from: Moment, to: Moment? = none }
+
+var hold: Hold? = none
 
 // How many bars it is from the timeline's left end to a place in the window.
 fn bars_to(window_x: F64) -> F64 {
@@ -16,70 +22,76 @@ fn bars_to(window_x: F64) -> F64 {
   (window_x - strip.x) / strip.width * F64(moment_count)
 }
 
+// The heads of pins that are close together overlap, so this takes the nearest.
+fn press(event: PointerEvent) {
+  if event.button != 0 or (@hold is some(hold) and hold.pointer != event.id) { return }
+  start = Place { x: event.client_x, y: event.client_y }
+  bars = bars_to(start.x)
+  from = session.stops.min_by(stop => (F64(stop) + 0.5 - bars).abs()) else return
+  clock.go_to(from)
+  if not session.shows_samples { @hold = Hold { pointer: event.id, start, from } }
+}
+
+fn aim(event: PointerEvent) {
+  if edit @hold is some(hold) and hold.pointer == event.id {
+    has_left = places_in(event.handle).any(place => place.distance_to(hold.start) > longest_slip)
+    if hold.to is none and not has_left { return }
+    hold.to = bars_to(event.client_x).floor().to_int_clamped(0, moment_count - 1)
+  }
+}
+
+fn drop(event: PointerEvent) {
+  if @hold?.pointer != event.id { return }
+  aim(event)
+  if @hold.take() is some(hold) and hold.to is some(to) { session.move(hold.from, to) }
+}
+
+fn abandon() { @hold = none }
+
+task abandon_on_escape {
+  run while @hold is not none
+
+  await Window.wait_for_key("Escape")
+  abandon()
+}
+
+task abandon_on_change {
+  restart on session.rings, keeping.is_guest, keeping.own_save
+
+  abandon()
+}
+
+// Following the link that's already in the address changes none of those, and a button that's let
+// go in another window may never be reported.
+task abandon_on_leaving {
+  loop {
+    await Window.wait_for(["popstate", "blur"])
+    abandon()
+  }
+}
+
+// Where a message's pin is drawn, which is where it would be if the drag ended now.
+fn place_of(moment: Moment) -> Moment {
+  @hold.map(it => after_trade(moment, it.from, it.to else it.from)) else moment
+}
+
 pub view Pins() {
-  var flight: Flight? = none
-
-  live drag = dragging.drag<Moment>(
-    on.lift: @flight = Flight { from: value, to: value },
-    on.follow: aim(),
-    on.drop: drop(),
-    on.cancel: @flight = none,
-  )
-
-  // The heads of pins that are close together overlap, so this takes the nearest.
-  fn press(event: PointerEvent) {
-    if event.button != 0 or @drag.is_pressed { return }
-    bars = bars_to(event.client_x)
-    moment = session.stops.min_by(stop => (F64(stop) + 0.5 - bars).abs()) else return
-    clock.go_to(moment)
-    if not session.shows_samples { @drag.begin(moment, event.handle, on_handle: true) }
-  }
-
-  fn aim() {
-    to = bars_to(@drag.pointer.x).floor().to_int_clamped(0, moment_count - 1)
-    if edit @flight is some(flight) { flight.to = to }
-  }
-
-  fn drop() {
-    if @flight.take() is some(flight) { session.move(flight.from, flight.to) }
-  }
-
-  fn abandon() {
-    @drag.stop()
-    @flight = none
-  }
-
-  task abandon_on_escape {
-    run while @drag.is_pressed
-
-    await Window.wait_for_key("Escape")
-    abandon()
-  }
-
-  task abandon_on_change {
-    restart on session.rings, keeping.is_guest, keeping.own_save
-
-    abandon()
-  }
-
-  // Following the link that's already in the address changes none of those.
-  task abandon_on_arrival {
-    loop {
-      await Window.wait_for(["popstate"])
-      abandon()
-    }
-  }
-
   for message in session.playlist {
-    shown_at = @flight.map(it => after_trade(message.moment, it.from, it.to)) else message.moment
+    shown_at = place_of(message.moment)
     <span
       class="pin"
       class.movable={not session.shows_samples}
       style.left="{along(F64(shown_at))}%"
       style.color={message.tint.color}
       on.pointerdown={press(event)}
+      on.pointermove={aim(event)}
+      on.pointerup={drop(event)}
+      on.pointercancel={if @hold?.pointer == event.id { abandon() }}
+      on.contextmenu={if @hold is not none { event.prevent_default() }}
     >
-      if @flight?.from == message.moment { <span class="aim">"{shown_at + 1}"</span> }
+      if @hold?.from == message.moment and @hold?.to is some(to) {
+        <span class="aim">"{to + 1}"</span>
+      }
     </span>
   }
 }
