@@ -185,7 +185,7 @@ It's all in site/src. proofs/found holds hints that `stet prove` keeps for its s
 | The rules | lanes, orbit, ink, rings, scatter, player |
 | Typed words, and the saved form | alphabet, lettering, samples, format, packing, reader |
 | The picture | camera, saturn, backdrop, dust, noise |
-| The state | session, clock, hand, pen, keeping |
+| The state | session, clock, hand, pen, draft, keeping |
 | The views | app, stage, dock, timeline, pins, shelf, arrange, swatches, toolbar, help |
 
 It uses Stet's look, icons, dialog, menus, toasts, tooltips, shortcuts and extra/undo. It leaves

@@ -1,6 +1,7 @@
 import widgets/toasts
 import widgets/tooltips
 import ./dock { Dock }
+import ./draft
 import ./help { Help, press_key }
 import ./stage { Stage }
 import ./toolbar { BrowserCopier, Copier, Toolbar }
@@ -8,7 +9,12 @@ import ./toolbar { BrowserCopier, Copier, Toolbar }
 with Copier = BrowserCopier {}
 
 view Page() {
-  <main class="dark" on.keydown={press_key(event)}>
+  <main
+    class="dark"
+    on.keydown={press_key(event)}
+    on.pointerup={draft.enter_if_left()}
+    on.pointercancel={draft.enter_if_left()}
+  >
     <header>
       <h1>"Written in " <em>"Saturn’s Rings"</em></h1>
       <Toolbar/>

@@ -1,7 +1,7 @@
 // The controls that change when messages gather. People count moments from 1.
 import icons { Icon }
 import ./clock
-import ./keeping
+import ./draft
 import ./orbit { Moment, moment_count }
 import ./pen
 import ./rings { Message }
@@ -64,56 +64,21 @@ view TradeButton(from: Moment, way: Way) {
   <button disabled={neighbor_of(from, way) is none} on.click={trade()}>{way.label}</button>
 }
 
-fn parse_moment(typed: Str) -> Moment? {
-  number = try typed.trim().to_int()
-  if 1 <= number <= moment_count { number - 1 } else { none }
-}
-
 view MomentField(message: Message) {
-  var draft: Text? = none
-
-  // It lasts as long as the complaint is shown, which covers some of the controls.
-  action complain() {
-    restart if running
-
-    await sleep(6s)
-    @draft = none
-  }
-
-  fn edit_draft(take typed: Text?) {
-    complain.stop()
-    @draft = typed
-  }
-
-  fn submit() {
-    to = parse_moment(@draft else return) else return complain()
-    edit_draft(none)
-    session.move(message.moment, to)
-  }
-
-  // What was typed for one message is never given to another, even its twin on other rings.
-  task forget_draft {
-    restart on message.tint, session.rings, keeping.is_guest
-
-    edit_draft(none)
-  }
-
-  // A phone's number pad may have no Enter, so leaving the field counts too, unless that would cut
-  // short the line that took the focus from it.
-  <form on.submit={submit()}>
+  <form on.submit={if pen.wet_ink is none { draft.enter() }}>
     <input
       aria-label="Moment of this message"
-      aria-invalid={complain.running}
+      aria-invalid={draft.complain.running}
       data-tip="Gathers at this moment"
       inputmode="numeric"
       autocomplete="off"
       style.color={message.tint.color}
-      value={@draft else "{message.moment + 1}"}
-      on.input={edit_draft(value)}
-      on.change={if pen.wet_ink is none { submit() } else { edit_draft(none) }}
-      on.keydown.escape={edit_draft(none)}
+      value={draft.typed else "{message.moment + 1}"}
+      on.input={draft.set(value)}
+      on.change={draft.leave()}
+      on.keydown.escape={draft.drop()}
     />
-    if complain.running {
+    if draft.complain.running {
       <p class="complaint" role="alert">"A moment is a whole number from 1 to {moment_count}."</p>
     }
   </form>

@@ -10,9 +10,6 @@ import ./visitor {
 
 with test_tabs
 
-expect ["1", " 127 ", "017"].map(parse_moment) == [0, 126, 16]
-expect ["", "-1", "1e2", "1 2", "-9223372036854775808"].all(typed => parse_moment(typed) is none)
-
 const reason = "A moment is a whole number from 1 to 127."
 
 test "a keyboard moves the same message again and again, and the field refuses what's no moment" {

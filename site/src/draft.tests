@@ -1,8 +1,15 @@
 import test_tabs { BrowserTab, css, role }
+import ./packing { pack }
 import ./rings { rings_with_spokes }
-import ./visitor { across_to, camera_of, moment_field, move_by_field, open_still }
+import ./visitor {
+  across_to, address_of, camera_of, moment_field, move_by_field, open_page, open_still,
+  order_of_play, point_to,
+}
 
 with test_tabs
+
+expect ["1", " 127 ", "017"].map(parse_moment) == [0, 126, 16]
+expect ["", "-1", "1e2", "1 2", "-9223372036854775808"].all(typed => parse_moment(typed) is none)
 
 type Hand = mouse | finger
 
@@ -102,4 +109,29 @@ test "a click or a tap that only leaves the field does just what Enter would" {
       expect tab.value("Moment in the cycle") == entered.moment and take_outcome(tab) == entered
     }
   }
+}
+
+type Interruption = back | other_tab_saves | play
+
+// The link holds the very same rings as the visitor's own, so the moment would find its message.
+test "if the rings change or play while the mouse is down on the sky, what was typed is dropped" {
+  set_time_limit(120s)
+  own = rings_with_spokes([20])
+  tab = open_page()
+  tab.set_reduced_motion(true)
+  tab.store(:unsent, "rings", "\"{pack(own)}\"")
+  interruption = each(Interruption.all)
+  if interruption == :back { tab.visit(address_of(own)) }
+  tab.type(moment_field, "100")
+  point_to(tab, -400, 300)
+  tab.pointer_down()
+
+  match interruption {
+    :back => tab.back()
+    :other_tab_saves => tab.store(:unsent, "rings", "\"{pack(rings_with_spokes([20, 60]))}\"")
+    :play => tab.press("p")
+  }
+
+  tab.pointer_up()
+  expect order_of_play(tab).starts_with("the gold drawing 21") and tab.is_disabled("Undo")
 }

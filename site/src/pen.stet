@@ -1,6 +1,7 @@
 // The line that's being drawn. It joins the rings when it's finished.
 import ./camera { Camera }
 import ./clock
+import ./draft
 import ./ink { Line, Point }
 import ./rings { Message }
 import ./session
@@ -46,6 +47,7 @@ pub fn move(pointer: Int, point: Point, camera: Camera) {
 }
 
 fn draw(pointer: Int, take line: Line) {
+  draft.drop()
   session.dismiss_samples()
   if session.rings.refusal_of(clock.moment, line.dust()) is some(refusal) {
     finish()

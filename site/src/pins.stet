@@ -1,6 +1,7 @@
 // The messages' pins on the timeline. A drag changes nothing until its pin is dropped.
 import page
 import ./clock
+import ./draft
 import ./hand { Place, places_in }
 import ./keeping
 import ./orbit { Moment, moment_count }
@@ -15,6 +16,8 @@ const longest_slip = 4.0
 data Hold { pointer: Int, start: Place, from: Moment, to: Moment? = none }
 
 var hold: Hold? = none
+
+pub live is_held = @hold is not none
 
 // How many bars it is from the timeline's left end to a place in the window.
 fn bars_to(window_x: F64) -> F64 {
@@ -37,6 +40,7 @@ fn aim(event: PointerEvent) {
     has_left = places_in(event.handle).any(place => place.distance_to(hold.start) > longest_slip)
     if hold.to is none and not has_left { return }
     hold.to = bars_to(event.client_x).floor().to_int_clamped(0, moment_count - 1)
+    draft.drop()
   }
 }
 
@@ -49,7 +53,7 @@ fn drop(event: PointerEvent) {
 fn abandon() { @hold = none }
 
 task abandon_on_escape {
-  run while @hold is not none
+  run while @is_held
 
   await Window.wait_for_key("Escape")
   abandon()
@@ -87,7 +91,7 @@ pub view Pins() {
       on.pointermove={aim(event)}
       on.pointerup={drop(event)}
       on.pointercancel={if @hold?.pointer == event.id { abandon() }}
-      on.contextmenu={if @hold is not none { event.prevent_default() }}
+      on.contextmenu={if @is_held { event.prevent_default() }}
     >
       if @hold?.from == message.moment and @hold?.to is some(to) {
         <span class="aim">"{to + 1}"</span>

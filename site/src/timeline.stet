@@ -1,5 +1,6 @@
 // The whole cycle from left to right, with a bar for each moment. People count moments from 1.
 import ./clock
+import ./draft
 import ./orbit { Moment, moment_count, ticks_per_moment }
 import ./pins { Pins }
 import ./session
@@ -16,6 +17,13 @@ fn bar_heights(scatter: [Int]) -> List<F64> {
 // How far along the middle of a moment's bar is, as a percentage.
 pub fn along(moment: F64) -> F64 {
   100.0 * (moment + 0.5).floor_mod(F64(moment_count)) / F64(moment_count)
+}
+
+// A press on the bar that the slider is already at sends no input, but counts like any other.
+fn press_bar(event: PointerEvent) {
+  if event.button != 0 { return }
+  draft.drop()
+  clock.go_to(clock.moment)
 }
 
 pub view Timeline() {
@@ -38,14 +46,13 @@ pub view Timeline() {
       </span>
     }
     <Playhead/>
-    // A press on the bar that the slider is already at sends no input, but has to pause too.
     <input
       type="range"
       aria-label="Moment in the cycle"
       min="1"
       max={moment_count}
       value={clock.moment + 1}
-      on.pointerdown={if event.button == 0 { clock.go_to(clock.moment) }}
+      on.pointerdown={press_bar(event)}
       on.input={if Moment.of(value - 1) is some(moment) { clock.go_to(moment) }}
     />
   </div>
