@@ -26,6 +26,29 @@ class Visit(Browser):
     def settle(self):
         self.evaluate("new Promise(done => requestAnimationFrame(() => setTimeout(done)))")
 
+    def wait_until_still(self):
+        """Waits for the playhead to stop gliding, and for the style sheet's fades to end."""
+        self.wait_for("""(async () => {
+          const playhead = document.querySelector('.playhead'), left = playhead.style.left
+          for (let frame = 0; frame < 3; frame++) await new Promise(requestAnimationFrame)
+          return playhead.style.left == left && document.getAnimations().length == 0
+        })()""", True)
+
+    def look(self, box, shrink=1):
+        """The colors that the screen shows in a box, as rows of (red, green, blue)."""
+        png = self.call("Page.captureScreenshot")["result"]["data"]
+        x, y, width, height = (round(box[side]) for side in ["x", "y", "width", "height"])
+        across, down = max(width // shrink, 1), max(height // shrink, 1)
+        levels = self.evaluate(f"""(async () => {{
+          const png = Uint8Array.from(atob('{png}'), letter => letter.charCodeAt(0))
+          const brush = new OffscreenCanvas({across}, {down}).getContext('2d', {{willReadFrequently: true}})
+          brush.drawImage(await createImageBitmap(new Blob([png])),
+                          {x}, {y}, {width}, {height}, 0, 0, {across}, {down})
+          return [...brush.getImageData(0, 0, {across}, {down}).data]
+        }})()""")
+        colors = [tuple(levels[at:at + 3]) for at in range(0, len(levels), 4)]
+        return [colors[at:at + across] for at in range(0, len(colors), across)]
+
     def above(self, moment):
         """The place on the timeline that a pin's head has at this moment."""
         strip = self.box(".timeline")

@@ -1,0 +1,79 @@
+#!/usr/bin/env python3
+"""Looks at the page with forced colors, dark and light.
+
+A page test can't force colors, and reads only a canvas's pixels.
+"""
+import itertools
+import math
+import signal
+
+from support.browser import serve_site
+from support.visitor import visit
+
+TINTS = [tuple(bytes.fromhex(tint)) for tint in ["ffd489", "8fdcff", "ff9fbd", "9af2c0", "c6a9ff", "ff9a66"]]
+
+# What WCAG asks of a graphic.
+ENOUGH_CONTRAST = 3
+
+
+def contrast(*colors):
+    def luminance(color):
+        levels = (it / 3294 if it <= 10 else ((it / 255 + 0.055) / 1.055) ** 2.4 for it in color)
+        return sum(level * weight for level, weight in zip(levels, [0.2126, 0.7152, 0.0722])) + 0.05
+
+    return max(map(luminance, colors)) / min(map(luminance, colors))
+
+
+def use_theme(browser, theme):
+    features = {"forced-colors": "active", "prefers-color-scheme": theme} if theme else {}
+    browser.call("Emulation.setEmulatedMedia",
+                 features=[{"name": name, "value": value} for name, value in features.items()])
+    browser.wait_until_still()
+
+
+def boxes(browser, selector):
+    return browser.evaluate(
+        f"[...document.querySelectorAll('{selector}')].map(it => it.getBoundingClientRect().toJSON())")
+
+
+def check_timeline(browser):
+    strip = browser.box(".timeline")
+    rows = browser.look({**strip, "x": strip["x"] - 10, "width": strip["width"] + 10})
+
+    def column_through(box):
+        return [row[int(box["x"] + box["width"] / 2) - round(strip["x"] - 10)] for row in rows]
+
+    background = rows[-2][0]
+    marks = boxes(browser, ".pin")
+    bars = [bar for bar in boxes(browser, ".bars span")
+            if all(abs(bar["x"] - pin["x"] - pin["width"] / 2) > 15 for pin in marks)]
+    for bar in bars:
+        below_the_star = column_through(bar)[14:]
+        height = sum(contrast(color, background) >= ENOUGH_CONTRAST for color in below_the_star)
+        assert abs(height - bar["height"]) <= 2, f"A bar {bar['height']:.0f} pixels tall shows {height}."
+
+    colors = [column_through(bars[0])[-2], column_through(browser.box(".playhead"))[-2]]
+    colors += [column_through(pin)[5] for pin in marks]
+    assert all(contrast(color, background) >= ENOUGH_CONTRAST for color in colors), (colors, background)
+    assert all(math.dist(*pair) >= 80 for pair in itertools.combinations(colors, 2)), colors
+
+
+def check_swatches(browser):
+    def color_of(box):
+        return browser.look(box)[5][round(box["width"] / 2) - 2]
+
+    assert color_of(browser.box(".color .swatch")) == TINTS[1]
+    assert [color_of(box) for box in boxes(browser, ".choice .swatch")] == TINTS
+
+
+signal.alarm(300)
+with visit(serve_site()) as browser:
+    browser.write("HI")
+    browser.write("SAM")
+    for theme in ["dark", "light"]:
+        use_theme(browser, theme)
+        check_timeline(browser)
+        browser.click(".color")
+        browser.wait_until_still()
+        check_swatches(browser)
+        browser.click(".color")
