@@ -66,10 +66,42 @@ def check_swatches(browser):
     assert [color_of(box) for box in boxes(browser, ".choice .swatch")] == TINTS
 
 
+# One of each kind of element that holds no words and no other element. The picture keeps its colors.
+FIND_MARKS = """window.marks = Object.fromEntries([...document.querySelectorAll('main :not(canvas, svg *)')]
+  .filter(it => it.matches('svg') || !(it.children.length || it.textContent))
+  .filter(it => it.checkVisibility({opacityProperty: true}) && it.getBoundingClientRect().height > 1)
+  .map(it => [[it.parentElement, it].map(part => part.classList[0] ?? part.localName).join(' '), it]))"""
+
+
+def contrast_of(browser, mark):
+    """The most that a pixel changes when the mark is hidden."""
+    box = browser.evaluate(f"marks['{mark}'].getBoundingClientRect().toJSON()")
+    looks = []
+    for opacity in ["0", ""]:
+        browser.evaluate(f"marks['{mark}'].style.opacity = '{opacity}'")
+        looks.append(sum(browser.look(box), []))
+    return max(map(contrast, *looks))
+
+
+def check_every_mark(browser):
+    """Whatever can be seen in the ordinary look has to stand out in a theme."""
+    browser.evaluate(FIND_MARKS)
+    use_theme(browser, None)
+    seen = [mark for mark in browser.evaluate("Object.keys(marks)") if contrast_of(browser, mark) > 1.5]
+    assert {"bars span", "timeline pin", "timeline playhead", "choice swatch"} <= set(seen), seen
+    for theme in ["dark", "light"]:
+        use_theme(browser, theme)
+        faint = [mark for mark in seen if contrast_of(browser, mark) < ENOUGH_CONTRAST]
+        assert not faint, f"In the {theme} theme, these can't be seen: {faint}"
+
+
 signal.alarm(300)
 with visit(serve_site()) as browser:
     browser.write("HI")
     browser.write("SAM")
+    browser.click(".color")
+    check_every_mark(browser)
+    browser.click(".color")
     for theme in ["dark", "light"]:
         use_theme(browser, theme)
         check_timeline(browser)

@@ -34,20 +34,19 @@ class Visit(Browser):
           return playhead.style.left == left && document.getAnimations().length == 0
         })()""", True)
 
-    def look(self, box, shrink=1):
+    def look(self, box):
         """The colors that the screen shows in a box, as rows of (red, green, blue)."""
-        png = self.call("Page.captureScreenshot")["result"]["data"]
-        x, y, width, height = (round(box[side]) for side in ["x", "y", "width", "height"])
-        across, down = max(width // shrink, 1), max(height // shrink, 1)
+        clip = {side: round(box[side]) for side in ["x", "y", "width", "height"]}
+        png = self.call("Page.captureScreenshot", clip={**clip, "scale": 1})["result"]["data"]
+        width, height = clip["width"], clip["height"]
         levels = self.evaluate(f"""(async () => {{
           const png = Uint8Array.from(atob('{png}'), letter => letter.charCodeAt(0))
-          const brush = new OffscreenCanvas({across}, {down}).getContext('2d', {{willReadFrequently: true}})
-          brush.drawImage(await createImageBitmap(new Blob([png])),
-                          {x}, {y}, {width}, {height}, 0, 0, {across}, {down})
-          return [...brush.getImageData(0, 0, {across}, {down}).data]
+          const brush = new OffscreenCanvas({width}, {height}).getContext('2d')
+          brush.drawImage(await createImageBitmap(new Blob([png])), 0, 0)
+          return [...brush.getImageData(0, 0, {width}, {height}).data]
         }})()""")
         colors = [tuple(levels[at:at + 3]) for at in range(0, len(levels), 4)]
-        return [colors[at:at + across] for at in range(0, len(colors), across)]
+        return [colors[at:at + width] for at in range(0, len(colors), width)]
 
     def above(self, moment):
         """The place on the timeline that a pin's head has at this moment."""
