@@ -79,8 +79,8 @@ def contrast_of(browser, mark):
     looks = []
     for opacity in ["0", ""]:
         browser.evaluate(f"marks['{mark}'].style.opacity = '{opacity}'")
-        looks.append(sum(browser.look(box), []))
-    return max(map(contrast, *looks))
+        looks.append(itertools.chain(*browser.look(box)))
+    return max(contrast(*pair) for pair in set(zip(*looks)))
 
 
 def check_every_mark(browser):

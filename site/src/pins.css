@@ -30,3 +30,14 @@
   background: var(--space);
   pointer-events: none;
 }
+
+/* In a high-contrast theme a pin keeps its message's color, deepened if the background is light. */
+@media (forced-colors: active) {
+  .pin::before, .pin::after { forced-color-adjust: none }
+  .pin::before { z-index: 1; box-shadow: none }
+  .pin::after { box-shadow: 0 0 0 1px Canvas }
+}
+
+@media (forced-colors: active) and (prefers-color-scheme: light) {
+  .pin::before, .pin::after { background: oklch(from currentColor 0.5 0.2 h) }
+}

@@ -28,3 +28,8 @@ button { display: grid; place-items: center; border-radius: var(--radius); outli
 .show { flex: 1; grid-template: 100% / 100%; min-width: 0; padding: 0.2rem min(0.4rem, 0.4vw); color: inherit }
 .show svg { width: 100%; height: 100% }
 path { fill: none; stroke: currentColor; stroke-width: 1.1; stroke-linecap: round; stroke-linejoin: round; vector-effect: non-scaling-stroke }
+
+/* A high-contrast theme gives every card the same border and background. */
+@media (forced-colors: active) {
+  li.current { outline: 2px dashed CanvasText }
+}

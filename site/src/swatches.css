@@ -9,3 +9,9 @@
 
 /* The tick is on the swatch, so the look's would be a second one. */
 .choice::after { content: none }
+
+/* The colors are all pale, so they need a dark edge in a light theme. */
+@media (forced-colors: active) {
+  .swatch { forced-color-adjust: none; box-shadow: 0 0 0 1px var(--space) }
+  .choice small { color: inherit }
+}

@@ -28,3 +28,10 @@ input::-moz-range-thumb { width: 4px; height: 2.6rem; border: 0 }
 
 .legend { display: flex; gap: 1.25rem; color: var(--dim); font-size: 0.78rem; white-space: nowrap; font-variant-numeric: tabular-nums }
 .now { margin-inline-end: auto }
+
+/* A high-contrast theme blanks all backgrounds. Halfway between its two colors stands out from both. */
+@media (forced-colors: active) {
+  .bars span, .playhead { forced-color-adjust: none }
+  .bars span { --bar: color-mix(in srgb, CanvasText, Canvas); background-image: linear-gradient(var(--bar), var(--bar)) }
+  .playhead { background: CanvasText; box-shadow: 0 0 0 1px Canvas }
+}
