@@ -11,6 +11,10 @@ import ./session
 var camera = Camera.fitting(0.0, 0.0)
 var pixel_ratio = 1.0
 
+// A browser that restarts its graphics gives each canvas back blank, and these count the times.
+var backdrop_restores = 0
+var dust_restores = 0
+
 fn measure(stage: HTMLElement) {
   @camera = Camera.fitting(F64(stage.client_width), F64(stage.client_height))
   @pixel_ratio = window.device_pixel_ratio.clamp(1.0, 2.0)
@@ -29,7 +33,7 @@ fn fresh_brush(canvas: HTMLCanvasElement) -> CanvasRenderingContext2D? {
 }
 
 task keep_backdrop_painted {
-  restart on @camera, @pixel_ratio
+  restart on @camera, @pixel_ratio, @backdrop_restores
 
   await next_draw()
   canvas = document.element("canvas#backdrop")
@@ -46,7 +50,7 @@ live frame = Frame {
 }
 
 task keep_dust_painted {
-  restart on @frame, @pixel_ratio, pen.wet_ink, session.rings
+  restart on @frame, @pixel_ratio, @dust_restores, pen.wet_ink, session.rings
 
   await next_draw()
   canvas = document.element("canvas#dust")
@@ -97,8 +101,16 @@ pub view Stage() {
     on.pointercancel={pen.lift(event.id)}
     on.contextmenu={if pen.is_down { event.prevent_default() }}
   >
-    <canvas id="backdrop"></canvas>
-    <canvas id="dust"></canvas>
-    <canvas id="glow" width="400" height="240"></canvas>
+    <canvas
+      id="backdrop"
+      on.mount={element.on_contextrestored(_ => @backdrop_restores += 1)}
+    ></canvas>
+    <canvas id="dust" on.mount={element.on_contextrestored(_ => @dust_restores += 1)}></canvas>
+    <canvas
+      id="glow"
+      width="400"
+      height="240"
+      on.mount={element.on_contextrestored(_ => @dust_restores += 1)}
+    ></canvas>
   </div>
 }
