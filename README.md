@@ -82,6 +82,14 @@ These are only tested too:
 - That the other messages are dim while one is gathered, and that their light never jumps. The figure
   that it follows is proved to be 0 then, and the tests read the canvas.
 - Dragging by mouse and by finger, and each way of abandoning a drag. No real phone has been tried.
+- That a line is just where the hand went, and a pin lands where it was let go, by mouse, finger and
+  pen, whether the page keeps up or not (test/any_line.py and any_drag.py). A slow phone is emulated
+  (test/quick_circles.py and quick_drags.py).
+- That a moment which was typed and not entered changes nothing about a line, a drag or a press on a bar.
+- That the timeline, the swatches and the page's other wordless marks have a contrast of at least 3 in
+  Chromium's two emulated high-contrast themes (test/high_contrast.py).
+- That the picture comes back when Chromium's graphics process is crashed (test/graphics_restart.py),
+  and with the same pixels by the next frame, whichever canvases are wiped (test/any_restore.py).
 - That the cards and a message's controls fit on both sides of each change of layout, and move nothing.
 - Choosing a color by mouse, finger and keyboard, that the swatches fit, and the typing box's width.
 - That a dragged pin's number is clear of other words, from 320 by 480 upward and at 844 by 390.
@@ -130,12 +138,17 @@ These are only tested too:
 - Undo and Redo of a move or a color follow the message that it was for, and so give no hidden one away.
 - A pin is held by its head, since the bars under it still choose a moment. Where heads overlap, the
   nearest is taken. Pressing one goes to its message, and a drag past either end stops at 1 or 127.
-- A drag is abandoned by Escape, a cancelled touch, following or leaving a link, another tab's save, or
-  any other change to the rings, such as Undo.
+- A press on a pin is a drag once the pointer has been more than 4 pixels from where it was pressed. The
+  pin's number then shows the moment under the pointer, and the message goes to where it's let go.
+- A drag is abandoned by Escape, a cancelled touch, leaving the window, following or leaving a link,
+  another tab's save, or any other change to the rings, such as Undo.
 - The hint is hidden while a pin is dragged, since the pin's number takes its place. In a low window,
   a link's notice rises out of its way, and if it's wide, "Go to my own" is hidden till the drag ends.
 - Earlier and Later don't wrap. The field takes a whole number from 1 to 127, on Enter or when it's
-  left, and refuses anything else with a reason. Escape, or a line that's begun, drops what was typed.
+  left, and refuses anything else with a reason.
+- A moment that was typed and not entered is dropped by Escape, by a line or a drag wherever it began,
+  by a press on any of the timeline's bars, and by going to another message. A click or a tap on the
+  sky, the globe or the message's own pin only leaves the field, and so takes the moment as it's let go.
 - From 320 pixels wide upward, all six cards are in view, and each picture is at least 36 pixels wide.
   A message's controls have a place kept for them, so nothing moves when they come or go. The box for
   typing is at least 120 pixels wide.
@@ -146,6 +159,12 @@ These are only tested too:
 - "Most scattered" is the total over the messages. So a large message can outweigh a small one, and
   the suggestion is occasionally right beside a small drawing's own moment.
 - Empty rings open with a greeting, which makes way when you write.
+- What's drawn, and where a pin is dropped, depend on where the hand went and not on the device's speed.
+  A line or a drag is one step for Undo, and changes nothing else.
+- A line follows every position that the browser reports, in order, up to where the hand is lifted. It
+  leaves out only those within the nib's width of the last. One that begins off the rings starts from
+  its last position before it met them, even if it crossed them in one movement. Over plain HTTP, other
+  than on localhost, a browser tells a busy page only the latest position, so serve the site by HTTPS.
 - A line joins the message at the nearest moment, or starts one there. Typed words always start one.
 - The rings hold six messages of up to 10,000 grains. While a large message is scattered, only some of
   its grains are painted.
@@ -175,6 +194,11 @@ These are only tested too:
 - A link that repeats a tint or a moment, or whose order doesn't match its version, is refused as
   damaged.
 - If your device asks for less motion, the page opens paused, and jumps between moments.
+- In a high-contrast theme, the playhead has the text's color, and the bars are halfway between that and
+  the background. Each pin has its message's color, deepened in a light theme, each swatch has its own
+  color, and the current card has a dashed outline.
+- If the browser restarts its graphics, the whole picture comes back by itself within a second, paused
+  or playing, and the messages, the moment and Undo stay as they were.
 
 ## The code
 
