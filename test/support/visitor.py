@@ -23,6 +23,10 @@ class Visit(Browser):
     def slow_down(self, times):
         self.call("Emulation.setCPUThrottlingRate", rate=times)
 
+    def stall(self, seconds):
+        """Keeps the page busy, and doesn't wait for it."""
+        self.send("Runtime.evaluate", expression=f"for (const end = Date.now() + {seconds * 1000}; Date.now() < end;);")
+
     def settle(self):
         self.evaluate("new Promise(done => requestAnimationFrame(() => setTimeout(done)))")
 
@@ -118,8 +122,7 @@ class Hand:
         Either the page hears each move by itself, or it's busy until the hand has finished.
         """
         if is_page_busy:
-            self.browser.send("Runtime.evaluate",
-                              expression="for (const end = Date.now() + 250; Date.now() < end;);")
+            self.browser.stall(0.25)
         self.report("press", places[0], wait=not is_page_busy)
         for place in places[1:-1]:
             self.report("move", place, wait=not is_page_busy)
