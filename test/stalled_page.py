@@ -1,26 +1,75 @@
 #!/usr/bin/env python3
-"""Stalls the page for one whole touch and part of the next, and expects the second to be whole."""
+"""Stalls the page for one whole touch and part of the next, and expects the second to be followed.
+
+The first is each kind of touch that leaves the rings as they were, and the second a line or a drag.
+"""
 import signal
 import time
 
 from support.browser import serve_site
-from support.visitor import Camera, Hand, visit
+from support.visitor import AIM, MOMENTS, Camera, Hand, visit
 
 ZIGZAG = [(x, 300 + x % 20 * 2) for x in range(-120, 121, 10)]
 LINES = "document.querySelector('.show path').getAttribute('d').match(/M/g).length"
 
-signal.alarm(200)
+
+def first_touches(browser):
+    def there_and_back(x, y):
+        return [(x + 10 * min(step, 12 - step), y) for step in range(13)]
+
+    globe, pin, legend = Camera(browser).to_window(-40, 40), browser.above(1), browser.box(".now")
+    return {
+        "a tap on the globe": [globe] * 2,
+        "a tap on the legend": [(legend["x"] + 5, legend["y"] + 8)] * 2,
+        "a stroke on the globe": there_and_back(*globe),
+        "a drag of a pin": there_and_back(*pin),
+        "a slide along the bars": there_and_back(pin[0], pin[1] + 25),
+    }
+
+
+def touch_twice(browser, stall, first, second):
+    """Leaves the finger down at the end of the second."""
+    finger = Hand(browser, "finger")
+    browser.stall(stall)
+    finger.sweep(first, seconds=0.3)
+    time.sleep(0.15)
+    finger.sweep(second, seconds=0.6, lift=False)
+    return finger
+
+
+def check_line(browser, stall, name, first):
+    camera, before = Camera(browser), browser.lines_of("“HI”")
+    path = [camera.to_window(*point) for point in ZIGZAG]
+    for _ in range(3):
+        browser.watch_moves()
+        touch_twice(browser, stall, first, path).report("lift", path[-1])
+        browser.wait_for(LINES, len(before) + 1)
+        drawn = browser.lines_of("“HI”")[len(before):]
+        browser.click("[aria-label=Undo]")
+        if not browser.withheld_moves([len(path) - 1]):
+            break
+    assert drawn == [ZIGZAG], f"After {name}, a line of {len(ZIGZAG)} positions has only {drawn}."
+
+
+def check_drag(browser, stall, first):
+    path = [browser.above(moment) for moment in range(1, 98, 4)]
+    finger = touch_twice(browser, stall, first, path)
+
+    # Moving on, once the page has caught up, shows whether it still has hold of the pin.
+    browser.settle()
+    finger.report("move", browser.above(101))
+    finger.report("move", browser.above(105))
+    browser.wait_for(AIM, 105)
+    finger.report("lift", browser.above(105))
+    browser.wait_for(MOMENTS, {"HI": 105})
+    browser.click("[aria-label=Undo]")
+
+
+signal.alarm(300)
 with visit(serve_site(), 390, 600) as browser:
     browser.write("HI")
     browser.wait_until_still()
-    camera, finger, before = Camera(browser), Hand(browser, "finger"), browser.lines_of("“HI”")
-
-    for stall in [0.5, 0.55, 0.6, 0.65, 0.7, 0.75, 0.8, 0.85]:
-        browser.stall(stall)
-        finger.sweep([camera.to_window(x, 40) for x in range(-60, 61, 10)], seconds=0.3)
-        time.sleep(0.15)
-        finger.sweep([camera.to_window(*point) for point in ZIGZAG], seconds=0.6)
-        browser.wait_for(LINES, len(before) + 1)
-        drawn = browser.lines_of("“HI”")[len(before):]
-        assert drawn == [ZIGZAG], f"Of {len(ZIGZAG)} positions, the line has only {drawn}."
-        browser.click("[aria-label=Undo]")
+    for name, first in first_touches(browser).items():
+        for stall in [0.55, 0.7, 0.85]:
+            check_line(browser, stall, name, first)
+        check_drag(browser, 0.7, first)

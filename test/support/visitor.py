@@ -27,6 +27,27 @@ class Visit(Browser):
         """Keeps the page busy, and doesn't wait for it."""
         self.send("Runtime.evaluate", expression=f"for (const end = Date.now() + {seconds * 1000}; Date.now() < end;);")
 
+    def watch_moves(self):
+        """Begins anew to count each pointer's moves, before the page's own code can hear them."""
+        self.evaluate("""
+          window.strokes = {}
+          window.watch ??= event => {
+            const stroke = strokes[event.pointerId] ??= {moves: 0}
+            stroke.moves += event.getCoalescedEvents().length
+            stroke.isLifted = event.type == 'pointerup'
+          }
+          for (const type of ['pointermove', 'pointerup']) addEventListener(type, watch, true)
+        """)
+
+    def withheld_moves(self, sent):
+        """Whether the browser reported a lift, but not all the moves of its stroke.
+
+        Chromium drops the moves that come between the page's answers to one touch's end and the next
+        one's start. No page can tell that from a quicker hand. `sent` is for the latest strokes.
+        """
+        strokes = self.evaluate("Object.values(strokes)")[-len(sent):]
+        return any(stroke["isLifted"] and stroke["moves"] < moves for stroke, moves in zip(strokes, sent))
+
     def settle(self):
         self.evaluate("new Promise(done => requestAnimationFrame(() => setTimeout(done)))")
 
@@ -108,13 +129,14 @@ class Hand:
             send("Input.dispatchMouseEvent", type=kind, x=x, y=y, pointerType=self.kind,
                  button="left", buttons=int(step != "lift"), clickCount=int(step != "move"))
 
-    def sweep(self, places, seconds):
+    def sweep(self, places, seconds, lift=True):
         """Presses at the first place, and moves through the rest on time, however the page lags."""
         self.report("press", places[0], wait=False)
         for place in places[1:]:
             time.sleep(seconds / (len(places) - 1))
             self.report("move", place, wait=False)
-        self.report("lift", places[-1], wait=False)
+        if lift:
+            self.report("lift", places[-1], wait=False)
 
     def trace(self, places, is_page_busy):
         """Presses at the first place, and lets go at the last with no move to it reported.
