@@ -1,7 +1,9 @@
+import browser
 import widgets/toasts
 import widgets/tooltips
 import ./dock { Dock }
 import ./draft
+import ./hand { keep_touches }
 import ./help { Help, press_key }
 import ./stage { Stage }
 import ./toolbar { BrowserCopier, Copier, Toolbar }
@@ -11,6 +13,7 @@ with Copier = BrowserCopier {}
 view Page() {
   <main
     class="dark"
+    on.mount={keep_touches(element, ".stage, .pin")}
     on.keydown={press_key(event)}
     on.pointerup={draft.enter_if_left()}
     on.pointercancel={draft.enter_if_left()}

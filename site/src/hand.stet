@@ -17,3 +17,14 @@ pub fn places_in(handle: EventHandle) -> List<Place> {
   if moves.is_empty() { moves.push(event) }
   moves.map(move => Place { x: move.client_x, y: move.client_y })
 }
+
+// `touch-action: none` isn't enough for a page that's a touch or more behind the finger. Chromium
+// then takes a stroke for a scroll, unless its moves are cancelled. The listener is on the whole
+// page, so that the browser also waits for the touch before the stroke, wherever that was.
+pub fn keep_touches(page: HTMLElement, take surfaces: Text) {
+  page.on_touchmove(event => cancel_within(surfaces, event), passive: false)
+}
+
+fn cancel_within(surfaces: Str, event: browser.TouchEvent) {
+  if event.target?.as<Element>()?.closest(surfaces) is not none { event.prevent_default() }
+}
