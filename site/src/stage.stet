@@ -11,9 +11,11 @@ import ./session
 var camera = Camera.fitting(0.0, 0.0)
 var pixel_ratio = 1.0
 
-// A browser that restarts its graphics gives each canvas back blank, and these count the times.
+// A browser that restarts its graphics gives each canvas back blank, and this counts the times.
 var backdrop_restores = 0
-var dust_restores = 0
+
+// Whether the dust and its glow have to be painted again.
+var is_dust_stale = true
 
 fn measure(stage: HTMLElement) {
   @camera = Camera.fitting(F64(stage.client_width), F64(stage.client_height))
@@ -49,10 +51,22 @@ live frame = Frame {
   stops: if pen.wet_ink is some(ink) { session.stops + [ink.moment] } else { session.stops },
 }
 
-task keep_dust_painted {
-  restart on @frame, @pixel_ratio, @dust_restores, pen.wet_ink, session.rings
+task note_stale_dust {
+  restart on @frame, @pixel_ratio, pen.wet_ink, session.rings
 
-  await next_draw()
+  @is_dust_stale = true
+}
+
+// It paints once a frame at most, so that a slow phone can catch up with a quick finger in between.
+task keep_dust_painted {
+  loop {
+    _ = await Window.next_frame()
+    if @is_dust_stale { paint_dust() }
+    @is_dust_stale = false
+  }
+}
+
+fn paint_dust() {
   canvas = document.element("canvas#dust")
   brush = fresh_brush(canvas) else return
   brush.global_composite_operation = :lighter
@@ -105,12 +119,12 @@ pub view Stage() {
       id="backdrop"
       on.mount={element.on_contextrestored(_ => @backdrop_restores += 1)}
     ></canvas>
-    <canvas id="dust" on.mount={element.on_contextrestored(_ => @dust_restores += 1)}></canvas>
+    <canvas id="dust" on.mount={element.on_contextrestored(_ => @is_dust_stale = true)}></canvas>
     <canvas
       id="glow"
       width="400"
       height="240"
-      on.mount={element.on_contextrestored(_ => @dust_restores += 1)}
+      on.mount={element.on_contextrestored(_ => @is_dust_stale = true)}
     ></canvas>
   </div>
 }
