@@ -84,7 +84,8 @@ These are only tested too:
 - Dragging by mouse and by finger, and each way of abandoning a drag. No real phone has been tried.
 - That a line is just where the hand went, and a pin lands where it was let go, by mouse, finger and
   pen, whether the page keeps up or not (test/any_line.py and any_drag.py). A slow phone is emulated
-  (test/quick_circles.py and quick_drags.py).
+  (test/quick_circles.py and quick_drags.py). A line or a drag outlasts a stall that began a touch
+  earlier (test/stalled_page.py), and the dust is painted once a frame at most (test/one_paint.py).
 - That a moment which was typed and not entered changes nothing about a line, a drag or a press on a bar.
 - That the timeline, the swatches and the page's other wordless marks have a contrast of at least 3 in
   Chromium's two emulated high-contrast themes (test/high_contrast.py).
@@ -165,6 +166,9 @@ These are only tested too:
   leaves out only those within the nib's width of the last. One that begins off the rings starts from
   its last position before it met them, even if it crossed them in one movement. Over plain HTTP, other
   than on localhost, a browser tells a busy page only the latest position, so serve the site by HTTPS.
+- Two losses are left to Chromium, when the page is more than a whole touch behind the finger. It now and
+  then withholds a few moves. And a swipe on the dock may cut the next line short, since stopping that
+  would also stop zooming there.
 - A line joins the message at the nearest moment, or starts one there. Typed words always start one.
 - The rings hold six messages of up to 10,000 grains. While a large message is scattered, only some of
   its grains are painted.
