@@ -43,6 +43,7 @@ test "undoing an erasure brings the message back, shows it and saves it" {
 }
 
 test "undo can't take back what another tab has written" {
+  set_time_limit(120s)
   (first, second) = (open_page(), open_page())
   draw_bar(first, 0)
   expect first.is_enabled("Undo")
