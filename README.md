@@ -148,8 +148,9 @@ These are only tested too:
 - Earlier and Later don't wrap. The field takes a whole number from 1 to 127, on Enter or when it's
   left, and refuses anything else with a reason.
 - A moment that was typed and not entered is dropped by Escape, by a line or a drag wherever it began,
-  by a press on any of the timeline's bars, and by going to another message. A click or a tap on the
-  sky, the globe or the message's own pin only leaves the field, and so takes the moment as it's let go.
+  and by a press on any of the timeline's bars or on another message's pin. Pressing another message's
+  card, New message or Play leaves the field, and so takes the moment. So does a click or a tap on the
+  sky, the globe or the message's own pin, as it's let go.
 - From 320 pixels wide upward, all six cards are in view, and each picture is at least 36 pixels wide.
   A message's controls have a place kept for them, so nothing moves when they come or go. The box for
   typing is at least 120 pixels wide.
@@ -166,9 +167,6 @@ These are only tested too:
   leaves out only those within the nib's width of the last. One that begins off the rings starts from
   its last position before it met them, even if it crossed them in one movement. Over plain HTTP, other
   than on localhost, a browser tells a busy page only the latest position, so serve the site by HTTPS.
-- Two losses are left to Chromium, when the page is more than a whole touch behind the finger. It now and
-  then withholds a few moves. And a swipe on the dock may cut the next line short, since stopping that
-  would also stop zooming there.
 - A line joins the message at the nearest moment, or starts one there. Typed words always start one.
 - The rings hold six messages of up to 10,000 grains. While a large message is scattered, only some of
   its grains are painted.
@@ -187,8 +185,8 @@ These are only tested too:
   and is announced by screen readers.
 - A link's card stays blank until its own message has gathered, and is shown from then on, through any
   move, change of color, Undo or Redo.
-- A line is kept if the page is reloaded or another tab saves while it's being drawn. It's dropped
-  only if a link is followed or left.
+- A line is kept if another tab saves while it's being drawn, or if your own rings are reloaded. It's
+  dropped if a link is followed or left, or if a link's rings are reloaded.
 - Rings that earlier versions saved are read from their old place until the visitor's next change.
   After a rollback, the old page shows those, and not what was written since.
 - Saved rings that can't be read are reported, and their text stays in the browser's storage. The
@@ -203,6 +201,20 @@ These are only tested too:
   color, and the current card has a dashed outline.
 - If the browser restarts its graphics, the whole picture comes back by itself within a second, paused
   or playing, and the messages, the moment and Undo stay as they were.
+
+## Known limits
+
+- "How it works" opens scrolled to its end where it doesn't fit.
+- At 320 by 480 the toolbar lies over the rings, where a light high-contrast theme makes it hard to see.
+  There a double tap on a swatch or on "Go to my own" can also draw a dot.
+- "Erase everything" doesn't ask first. Undo goes back 200 steps, and a reload, or following or leaving
+  a link, empties it.
+- A link with a full stop or a bracket after it is refused.
+- A window that changes size in mid-line adds a stray stroke.
+- At 320 pixels wide, the box for typing has its 120 pixels only at the usual text size.
+- Two losses are left to Chromium, when the page is more than a whole touch behind the finger. It now and
+  then withholds a few moves. And a swipe on the dock may cut the next line short, since stopping that
+  would also stop zooming there.
 
 ## The code
 
