@@ -1,8 +1,8 @@
 import test_tabs { css, open_blank_tab, wait }
 import ./packing { old_link, unpack }
 import ./visitor {
-  draw_bar, go_to_moment, is_seen_within, open_page, open_still, rings_with_bar, shows_bar,
-  shows_greeting, type_words,
+  draw_bar, go_to_moment, is_seen_within, is_stopped_at, open_page, open_still, order_of_play,
+  rings_with_bar, shows_bar, shows_greeting, type_words,
 }
 
 with test_tabs
@@ -20,6 +20,17 @@ test "a greeting gathers by itself, and makes way for the visitor's first line" 
   expect is_seen_within(5, () => shows_greeting(tab))
   draw_bar(tab, 0)
   expect shows_bar(tab, 0) and not shows_greeting(tab)
+}
+
+test "New message clears the greeting away, which is no step and isn't saved" {
+  tab = open_page()
+  tab.resize(1280, 800)
+  tab.click("New message")
+  wait(3s)
+  expect order_of_play(tab) == "" and is_stopped_at(tab, 1) and tab.is_disabled("Undo")
+  expect tab.is_visible("The rings are yours. Draw across them, or type a few words.")
+  tab.reload()
+  expect order_of_play(tab) == "“HELLO, EARTH” 13, “NOTHING HERE IS EVER LOST” 53, “YOUR TURN” 97"
 }
 
 test "somebody who prefers less motion finds the greeting clear and still" {

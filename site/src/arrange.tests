@@ -1,11 +1,12 @@
-import test_tabs { BrowserTab, css, open_blank_tab, role, wait }
+import test_tabs { css, open_blank_tab, role, wait }
 import ./clock { next_rest }
 import ./packing { old_proposal, pack }
 import ./rings { rings_with_spokes }
 import ./visitor {
-  address_of, drag_pin, draw_bar, go_to_moment, point_to, is_stopped_at, lies_within, moment_field,
-  move_by_field, open_page, open_still, open_with_the_four, order_of_play, rings_with_bar,
-  says_unsent, shows_bar, suggests, tab_to, the_four, the_four_as_written, type_words,
+  address_of, drag_pin, draw_bar, go_to_moment, is_stopped_at, lies_within, lines_on_card,
+  moment_field, move_by_field, open_page, open_still, open_with_hi, open_with_the_four,
+  order_of_play, point_to, rings_with_bar, says_unsent, shows_bar, suggests, tab_to, the_four,
+  the_four_as_written, type_words,
 }
 
 with test_tabs
@@ -233,36 +234,23 @@ test "in a window of any shape, the controls fit, and move nothing as they come 
   }
 }
 
-fn open_with_hi() -> BrowserTab {
-  tab = open_page()
-  tab.resize(1280, 800)
-  type_words(tab, "HI")
-  tab
-}
-
-// How many lines the first card shows.
-fn count_lines(tab: BrowserTab) -> Int {
-  path = tab.attribute(css(".shelf li:first-child path"), "d") else ""
-  path.bytes.count(letter => letter == 'M')
-}
-
 test "a line that the mouse begins on the globe counts, and drops a moment that was typed" {
   tab = open_with_hi()
-  lines = count_lines(tab)
+  lines = lines_on_card(tab).size
   tab.type(moment_field, "100")
   point_to(tab, 0, 0)
   tab.pointer_down()
   point_to(tab, 0, 340)
   tab.pointer_up()
-  expect order_of_play(tab) == "“HI” 1" and count_lines(tab) == lines + 1
+  expect order_of_play(tab) == "“HI” 1" and lines_on_card(tab).size == lines + 1
   expect tab.value(moment_field) == "1"
   tab.click("Undo")
-  expect order_of_play(tab) == "“HI” 1" and count_lines(tab) == lines
+  expect order_of_play(tab) == "“HI” 1" and lines_on_card(tab).size == lines
 }
 
 test "a pin's drag by mouse drops a moment that was typed, and a click on the sky takes it" {
   tab = open_with_hi()
-  lines = count_lines(tab)
+  lines = lines_on_card(tab).size
   tab.type(moment_field, "100")
   drag_pin(tab, 1, 60)
   expect order_of_play(tab) == "“HI” 60"
@@ -272,5 +260,5 @@ test "a pin's drag by mouse drops a moment that was typed, and a click on the sk
   point_to(tab, -400, 300)
   tab.pointer_down()
   tab.pointer_up()
-  expect order_of_play(tab) == "“HI” 100" and count_lines(tab) == lines
+  expect order_of_play(tab) == "“HI” 100" and lines_on_card(tab).size == lines
 }

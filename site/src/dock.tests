@@ -1,4 +1,4 @@
-import test_tabs { BrowserTab, css, open_blank_tab, open_tab, role, wait }
+import test_tabs { BrowserTab, css, role, wait }
 import ./visitor { draw_bar, has_ink, open_page, shows_bar, type_words }
 
 with test_tabs

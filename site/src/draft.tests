@@ -1,9 +1,10 @@
-import test_tabs { BrowserTab, css, role }
+import test_tabs { BrowserTab, css, role, wait }
 import ./packing { pack }
 import ./rings { rings_with_spokes }
 import ./visitor {
-  across_to, address_of, camera_of, moment_field, move_by_field, open_page, open_still,
-  order_of_play, point_to,
+  across_to, address_of, bar, camera_of, hi_and_sam, is_stopped_at, lines_on_card, moment_field,
+  move_by_field, open_page, open_still, open_with_hi_and_sam, order_of_play, point_to,
+  rings_with_bar,
 }
 
 with test_tabs
@@ -109,6 +110,36 @@ test "a click or a tap that only leaves the field does just what Enter would" {
       expect tab.value("Moment in the cycle") == entered.moment and take_outcome(tab) == entered
     }
   }
+}
+
+test "a card, New message or Play takes a typed moment, and another message's pin drops it" {
+  set_time_limit(300s)
+  tab = open_with_hi_and_sam()
+  hand = each(Hand.all)
+  for button in ["Show “HI”", "New message", "Play"] {
+    tab.type(moment_field, "100")
+    if hand == :mouse { tab.click(button) } else { tab.tap(button) }
+    wait(3s)
+    expect order_of_play(tab) == "“HI” 1, “SAM” 100"
+    expect tab.is_visible("Pause") == (button == "Play")
+    if button == "Show “HI”" { expect is_stopped_at(tab, 1) }
+    tab.click(role(:button, "Undo"))
+  }
+
+  tab.type(moment_field, "100")
+  pass_through(tab, hand, [:head(1)])
+  wait(3s)
+  expect order_of_play(tab) == hi_and_sam and is_stopped_at(tab, 1)
+}
+
+test "Enter in the field doesn't cut short a line that's being drawn" {
+  tab = open_still(rings_with_bar(0))
+  point_to(tab, 100, 220)
+  tab.pointer_down()
+  move_by_field(tab, "100")
+  point_to(tab, 100, 340)
+  tab.pointer_up()
+  expect lines_on_card(tab)[1] == "100 220h0L100 340" and is_stopped_at(tab, 6)
 }
 
 type Interruption = back | other_tab_saves | play

@@ -2,12 +2,14 @@ import test_tabs { BrowserTab, TabStorageArea, css, wait }
 import ./packing { forged_spokes, old_link }
 import ./rings { rings_with_spokes }
 import ./visitor {
-  draw_bar, go_to_moment, is_seen_within, open_page, open_still, shows_bar, shows_greeting,
+  draw_bar, go_to_moment, is_seen_within, open_page, open_still, open_with_hi, order_of_play,
+  shows_bar, shows_greeting,
 }
 
 with test_tabs
 
 const written_to_you = "Somebody has written to you in the rings. Watch the dust gather."
+const damaged = "That link is damaged. Part of it may have been cut off."
 
 // The address of a link to rings that have one bar, at moment 40.
 fn shared_bar(x: Int) -> Text {
@@ -130,15 +132,26 @@ test "a shared link holds every message" {
 test "a link that was cut short says so" {
   address = shared_bar(0)
   tab = open_page(address: address[..address.size - 4])
-  expect tab.is_visible("That link is damaged. Part of it may have been cut off.")
+  expect tab.is_visible(damaged)
   expect is_seen_within(5, () => shows_greeting(tab)) and not tab.is_visible("Go to my own")
+}
+
+test "a damaged link leaves the rings and Undo as they were, and Back doesn't return to it" {
+  tab = open_with_hi()
+  tab.visit("/#rings={old_link[..old_link.size - 4]}")
+  expect tab.is_visible(damaged) and not tab.address().contains("rings")
+  expect order_of_play(tab) == "“HI” 1" and tab.is_enabled("Undo")
+  tab.click(css(".toast button"))
+  wait(1s)
+  tab.back()
+  expect order_of_play(tab) == "“HI” 1" and not tab.is_visible(damaged)
 }
 
 test "a forged link is refused, and leaves the visitor's own rings alone" {
   tab = open_page()
   draw_bar(tab, 100)
   tab.visit("/#rings={forged_spokes(each([(3, :ice), (60, :ice)], [(3, :ice), (3, :rose)]))}")
-  expect tab.is_visible("That link is damaged. Part of it may have been cut off.")
+  expect tab.is_visible(damaged)
   expect gathers_bar(tab, 100) and tab.count(css(".pin")) == 1
 }
 

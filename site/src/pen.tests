@@ -2,8 +2,8 @@ import test_tabs { BrowserTab, css, wait }
 import ./packing { pack }
 import ./rings { Rings }
 import ./visitor {
-  address_of, bar, camera_of, go_to_moment, has_ink, open_page, point_to, rings_with_bar, shows_bar,
-  type_words,
+  address_of, bar, camera_of, go_to_moment, has_ink, lines_on_card, open_page, open_still,
+  open_with_hi, point_to, rings_with_bar, shows_bar, type_words,
 }
 
 with test_tabs
@@ -66,6 +66,29 @@ test "whatever interrupts a line, it's saved at its own moment, with whatever el
   tab.pointer_up()
   rings.write(59, [bar(100)])
   expect has_saved(tab, rings)
+}
+
+test "a line ends where it was when the window lost the focus, as one step" {
+  tab = open_with_hi()
+  letters = lines_on_card(tab)
+  expect letters.size == 4
+  begin_bar(tab, 100)
+  tab.hide()
+  tab.show()
+  point_to(tab, 200, 250)
+  tab.pointer_up()
+  expect lines_on_card(tab) == letters + ["100 220h0L100 340"]
+  tab.click("Undo")
+  expect lines_on_card(tab) == letters
+}
+
+test "on a link's rings, a reload drops the line that's still being drawn" {
+  tab = open_still(rings_with_bar(0))
+  begin_bar(tab, 100)
+  expect shows_bar(tab, 100)
+  tab.reload()
+  tab.pointer_up()
+  expect lines_on_card(tab) == ["0 220h0L0 340"]
 }
 
 test "a line that's half drawn on a link's rings doesn't follow the visitor Back to their own" {

@@ -4,9 +4,9 @@ import ./packing { pack }
 import ./rings { rings_with_spokes }
 import ./timeline { click_bar, moments_under }
 import ./visitor {
-  across_to, address_of, carry_pin, drag_pin, has_ink, is_stopped_at, lies_within, open_page,
-  open_still, open_with_the_four, order_of_play, point_above, rings_with_bar, says_unsent, suggests,
-  the_four_as_written, type_words,
+  across_to, address_of, carry_pin, drag_pin, has_ink, hi_and_sam, is_stopped_at, lies_within,
+  open_page, open_still, open_with_hi_and_sam, open_with_the_four, order_of_play, point_above,
+  rings_with_bar, says_unsent, suggests, the_four_as_written, type_words,
 }
 
 with test_tabs
@@ -65,6 +65,13 @@ test "a press without a drag only goes to the message, and a drag that comes hom
   expect is_stopped_at(tab, 61)
   drag_pin(tab, 21, 21)
   expect is_stopped_at(tab, 21) and tab.is_disabled("Undo") and not says_unsent(tab)
+}
+
+test "a right click on a pin does nothing" {
+  tab = open_with_hi_and_sam()
+  tab.right_click(css(":nth-child(1 of .pin)"))
+  wait(3s)
+  expect is_stopped_at(tab, 89) and order_of_play(tab) == hi_and_sam
 }
 
 test "the bars under a pin still choose their own moments, and a drag along them moves no pin" {

@@ -6,7 +6,7 @@ import ./swatches { shows_tints }
 import ./timeline { moments_under }
 import ./visitor {
   bar, choose_color, drag_pin, draw_bar, go_to_moment, move_by_field, open_page, open_still,
-  point_to, rings_with_bar, says_unsent, shows_bar,
+  point_to, rings_with_bar, says_unsent, shows_bar, type_words,
 }
 
 with test_tabs

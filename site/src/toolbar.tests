@@ -1,7 +1,8 @@
 import test_tabs { css, role, wait }
 import ./packing { old_link }
 import ./visitor {
-  draw_bar, go_to_moment, open_page, open_still, rings_with_bar, says_unsent, shows_bar,
+  address_of, draw_bar, go_to_moment, lines_on_card, open_page, open_still, open_with_hi_and_sam,
+  order_of_play, point_to, rings_with_bar, says_unsent, shows_bar,
 }
 
 with test_tabs
@@ -50,6 +51,37 @@ test "undo can't take back what another tab has written" {
   draw_bar(second, 100)
   wait(400ms)
   expect first.is_disabled("Undo")
+}
+
+test "Undo goes back 200 steps, and no further" {
+  set_time_limit(600s)
+  tab = open_page()
+  tab.resize(1280, 800)
+  tab.click("New message")
+  point_to(tab, -100, 300)
+  tab.pointer_down()
+  tab.pointer_up()
+
+  // Double clicks take half as long.
+  for x in 0..100 {
+    point_to(tab, x, 300)
+    tab.double_click(css(".stage"))
+  }
+
+  expect tab.count(css(".pin")) == 1 and lines_on_card(tab).size == 201
+  for _ in 0..100 { tab.double_click("Undo") }
+  expect tab.is_disabled("Undo") and lines_on_card(tab) == ["-100 300h0"]
+}
+
+test "following a link empties Undo and Redo, and leaving it doesn't bring them back" {
+  set_time_limit(120s)
+  tab = open_with_hi_and_sam()
+  tab.click("Undo")
+  expect tab.is_enabled("Undo") and tab.is_enabled("Redo")
+  tab.visit(address_of(rings_with_bar(0)))
+  expect tab.is_disabled("Undo") and tab.is_disabled("Redo")
+  tab.click("Go to my own")
+  expect order_of_play(tab) == "“HI” 1" and tab.is_disabled("Undo") and tab.is_disabled("Redo")
 }
 
 type RefusingCopier {}

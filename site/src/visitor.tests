@@ -106,6 +106,30 @@ pub fn rings_with_bar(x: Int) -> Rings {
 
 pub fn address_of(rings: Rings) -> Text { "/#rings={pack(rings)}" }
 
+// Types HI on a new page of 1280 by 800, where it lies at 1.
+pub fn open_with_hi() -> BrowserTab {
+  tab = open_page()
+  tab.resize(1280, 800)
+  type_words(tab, "HI")
+  tab
+}
+
+// It's left paused on SAM.
+pub fn open_with_hi_and_sam() -> BrowserTab {
+  tab = open_with_hi()
+  type_words(tab, "SAM")
+  expect order_of_play(tab) == hi_and_sam
+  tab
+}
+
+pub const hi_and_sam = "“HI” 1, “SAM” 89"
+
+// The lines that the first card shows, each as the SVG path after its "M".
+pub fn lines_on_card(tab: BrowserTab) -> List<Text> {
+  path = tab.attribute(css(".shelf li:first-child path"), "d") else ""
+  path.split('M').list()[1..].map(line => Text(line))
+}
+
 // Types WILL, YOU, MARRY and ME? on a new page, and is left paused on ME?.
 pub fn open_with_the_four() -> BrowserTab {
   tab = open_page()
