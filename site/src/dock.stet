@@ -3,6 +3,7 @@ import icons { Icon }
 import ./arrange { MessageControls, PlayAsWritten }
 import ./clock
 import ./lettering { Unwritable, most_letters }
+import ./seals
 import ./session
 import ./shelf { Shelf }
 import ./timeline { Legend, Timeline }
@@ -45,7 +46,7 @@ fn hint() -> Str {
     return "The rings are yours. Draw across them, or type a few words."
   }
 
-  if clock.is_playing and not session.sealed.is_empty() {
+  if clock.is_playing and seals.has_any {
     return "Somebody has written to you in the rings. Watch the dust gather."
   }
 

@@ -68,6 +68,11 @@ pub fn Rings.message_at(self, moment: Moment) -> read Message? {
   @messages.first_where(message => message.moment == moment)
 }
 
+// Where the message at a moment comes in the order of writing.
+pub fn Rings.place_at(self, moment: Moment) -> Size? {
+  @messages.find_where(message => message.moment == moment)
+}
+
 pub fn Rings.is_taken(self, moment: Moment) -> Bool {
   claim result == (@message_at(moment) is not none)
 
@@ -251,7 +256,7 @@ pub fn Rings.play_as_written(edit self) {
 }
 
 // The tint that a message has once two tints have changed hands.
-pub fn Tint.after_trade(self, from: Tint, to: Tint) -> Tint {
+fn Tint.after_trade(self, from: Tint, to: Tint) -> Tint {
   if self == from { to } else if self == to { from } else { self }
 }
 

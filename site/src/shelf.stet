@@ -2,6 +2,7 @@
 import ./clock
 import ./ink { Line }
 import ./rings { Message }
+import ./seals
 import ./session
 
 // The pictures are flattened about as much as the rings are on a wide screen.
@@ -16,7 +17,7 @@ pub view Shelf() {
 
 // What to call a message, without giving away one that's hidden.
 pub fn describe(message: Message) -> Text {
-  if session.is_sealed(message.tint) { return "the hidden {message.tint.label} message" }
+  if seals.is_sealed(message.moment) { return "the hidden {message.tint.label} message" }
   if message.caption.is_empty() {
     "the {message.tint.label} drawing"
   } else {
@@ -32,7 +33,7 @@ view Card(message: Message) {
       data-tip="Gathers at moment {message.moment + 1}"
       on.click={clock.go_to(message.moment)}
     >
-      if session.is_sealed(message.tint) { "?" } else { <Sketch lines={message.lines}/> }
+      if seals.is_sealed(message.moment) { "?" } else { <Sketch lines={message.lines}/> }
     </button>
   </li>
 }

@@ -3,6 +3,7 @@ import icons { Icon }
 import widgets/dialog
 import widgets/toasts
 import ./help { show_help }
+import ./history
 import ./keeping
 import ./packing { pack }
 import ./session
@@ -41,10 +42,10 @@ action share() {
 pub view Toolbar() {
   <div class="toolbar">
     <div class="tools">
-      <Tool label="Undo" disabled={not session.can_undo} on.click={session.undo()}>
+      <Tool label="Undo" disabled={not history.can_undo} on.click={session.undo()}>
         <Icon name={icons.undo_2}/>
       </Tool>
-      <Tool label="Redo" disabled={not session.can_redo} on.click={session.redo()}>
+      <Tool label="Redo" disabled={not history.can_redo} on.click={session.redo()}>
         <Icon name={icons.redo_2}/>
       </Tool>
       <Tool label="Erase everything" disabled={not session.has_writing} on.click={session.clear()}>
