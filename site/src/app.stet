@@ -5,8 +5,9 @@ import ./dock { Dock }
 import ./draft
 import ./hand { keep_touches }
 import ./help { Help, press_key }
+import ./sharing { BrowserCopier, Copier }
 import ./stage { Stage }
-import ./toolbar { BrowserCopier, Copier, Toolbar }
+import ./toolbar { Toolbar }
 
 with Copier = BrowserCopier {}
 

@@ -5,6 +5,7 @@ import ./clock
 import ./lettering { Unwritable, most_letters }
 import ./seals
 import ./session
+import ./sharing
 import ./shelf { Shelf }
 import ./timeline { Legend, Timeline }
 
@@ -32,7 +33,7 @@ pub view Dock() {
 // The outer element is always there, since a screen reader only announces changes inside one.
 view UnsentNotice() {
   <div class="unsent" role="status">
-    if session.has_unsent_reply { <p>"Not saved or sent. Share to keep it."</p> }
+    if sharing.has_unsent_reply { <p>"Not saved or sent. Share to keep it."</p> }
   </div>
 }
 

@@ -1,6 +1,7 @@
 // Undo and Redo. Every change to the rings is committed here, which also keeps it.
 import extra/undo { History }
 import ./clock
+import ./keeping
 import ./packing { pack, unpack }
 import ./seals
 import ./session
@@ -25,7 +26,7 @@ pub fn begin_with(take packed: Text) {
 pub fn commit(followed: Int? = none) {
   @steps.record(@present)
   @present = Version { packed: pack(session.rings), link_places: seals.link_places, followed }
-  session.keep(@present.packed)
+  keeping.keep(@present.packed)
 }
 
 pub fn undo() {
@@ -44,7 +45,7 @@ fn show_present(followed: Int?) {
   changed = session.rings.first_difference(restored)
   session.restore(restored)
   seals.restore(@present.link_places)
-  session.keep(@present.packed)
+  keeping.keep(@present.packed)
   if followed is some(place) {
     clock.jump_to(session.rings.messages[place].moment)
   } else if changed is some(moment) {

@@ -1,11 +1,15 @@
-// Where the packed rings are kept. A visitor's own are in the browser's storage. Rings that came by
-// a link stay in the address, along with any reply, so they never overwrite the visitor's own.
+// Reads and writes the packed rings. A visitor's own are in the browser's storage. Rings that came
+// by a link stay in the address, along with any reply, so they never overwrite the visitor's own.
 import browser
 import json
 import router
 import storage
+import widgets/toasts
 import ./packing { pack, unpack }
+import ./pen
 import ./rings { Rings }
+import ./session
+import ./sharing
 
 const link_prefix = "rings="
 const nothing_written = pack(Rings())
@@ -25,21 +29,56 @@ live earlier = storage.slot("rings", nothing_written, from_text: read_save)
 live linked: Text? = router.fragment().strip_prefix(link_prefix).map(packed => Text(packed))
 
 pub live is_guest = @linked is not none
-pub live kept: Text = @linked else @own.found else @earlier.value
 pub live own_save = @own.found
-pub live has_unreadable_save = @own.is_unreadable or (@own.found is none and @earlier.is_unreadable)
 
-// Whether the visitor came to the link in the address, and `keep` hasn't written there since.
-pub live is_link_as_opened = @is_guest and router.arrival != :replaced
+// A link may hold the very same text as the visitor's own save, and is still other rings.
+data Kept { packed: Text, is_link: Bool }
+
+live kept = Kept { packed: @linked else @own.found else @earlier.value, is_link: @is_guest }
+
+// What this tab last read or wrote, so that it can tell its own changes from news.
+var known: Kept? = none
+
+// This runs as the page opens, when a link is followed or left, and when another tab saves.
+task open_kept_rings {
+  restart on @kept
+
+  if @known == @kept { return }
+  found = unpack(@kept.packed) else return refuse_link()
+  if @is_guest or @known?.is_link == true { pen.abandon() }
+  @known = @kept
+  sharing.note_opened(if @is_guest { found } else { none })
+  session.open(found, @kept.packed)
+}
+
+// Following the link that's already in the address gives nothing new to read, but still opens it.
+// Only `keep` replaces one link with another.
+task reopen_link {
+  run while @is_guest and router.arrival != :replaced
+
+  sharing.note_opened(session.rings)
+}
+
+// Unlike leaving a link, this gives Back nothing to return to.
+fn refuse_link() {
+  if not @is_guest { panic("a save that won't unpack is never offered") }
+  toasts.show("That link is damaged. Part of it may have been cut off.", kind: :error)
+  router.replace("#")
+}
+
+task report_unreadable_save {
+  run while not @is_guest
+    and (@own.is_unreadable or (@own.found is none and @earlier.is_unreadable))
+
+  toasts.show("Your saved rings couldn’t be read, so they’ve been set aside.", kind: :error)
+}
 
 pub fn keep(packed: Text) {
+  @known = Kept { packed, is_link: @is_guest }
   if @is_guest { router.replace("#{link_prefix}{packed}") } else { @own.set(packed) }
 }
 
 pub fn leave_link() { router.push("#") }
-
-// Unlike leaving a link, this gives Back nothing to return to.
-pub fn drop_link() { router.replace("#") }
 
 pub fn link_to(packed: Str) -> Text {
   "{window.origin}{window.location.pathname}#{link_prefix}{packed}"

@@ -6,7 +6,6 @@ import ./ink { Line }
 import ./keeping
 import ./lettering { lines_for, tidy }
 import ./orbit { Moment }
-import ./packing { unpack }
 import ./pen
 import ./rings { Refusal, Rings, Tint }
 import ./samples { samples }
@@ -18,51 +17,17 @@ pub var rings = Rings()
 // The samples make way as soon as the visitor writes something.
 pub var shows_samples = false
 
-// The text that the rings were last read from or kept as.
-var packed: Text? = none
-
-// Whether they were read from a link, which may hold the very same text as the visitor's own save.
-var came_by_link = false
-
-// The rings of the link that was last opened or shared in this tab.
-pub var last_link: Rings? = none
-
 pub live stops = @rings.moments()
 pub live playlist = @rings.in_order_of_play()
 pub live survey = scatter.survey(@rings)
 pub live has_writing = not (@shows_samples or @stops.is_empty())
 pub live has_suggestion = @has_writing and not @rings.is_full()
-pub live has_unsent_reply = @came_by_link and @has_writing and @last_link != @rings
 
-// This runs as the page opens, when a link is followed, and when another tab saves.
-task read_kept_rings {
-  restart on keeping.kept, keeping.is_guest
-
-  if @packed == keeping.kept and @came_by_link == keeping.is_guest { return }
-  found = unpack(keeping.kept)
-  if found is none and keeping.is_guest {
-    toasts.show("That link is damaged. Part of it may have been cut off.", kind: :error)
-    keeping.drop_link()
-    return
-  }
-
-  if keeping.is_guest or @came_by_link { pen.abandon() }
-  @packed = keeping.kept
-  @came_by_link = keeping.is_guest
-  open(found else panic("a save that won't unpack is never offered"))
-}
-
-task report_unreadable_save {
-  run while keeping.has_unreadable_save and not keeping.is_guest
-
-  toasts.show("Your saved rings couldn’t be read, so they’ve been set aside.", kind: :error)
-}
-
-fn open(found: Rings) {
+// Starts afresh with a save's rings or a link's, which were read from `packed`.
+pub fn open(found: Rings, packed: Str) {
   @rings = found
-  @last_link = if keeping.is_guest { found } else { none }
   seals.begin_with(if keeping.is_guest { found.messages.size } else { 0 })
-  history.begin_with(keeping.kept)
+  history.begin_with(packed)
 
   // If another tab has saved in the middle of a line, the line joins what it saved.
   pen.finish()
@@ -70,15 +35,6 @@ fn open(found: Rings) {
   if @shows_samples { @rings = samples() }
   clock.begin_with(@stops[0])
 }
-
-// Following the link that's already in the address gives nothing new to read, but still opens it.
-task note_reopened_link {
-  run while keeping.is_link_as_opened
-
-  @last_link = @rings
-}
-
-pub fn note_shared(take shared: Rings) { @last_link = shared }
 
 pub fn dismiss_samples() {
   if @shows_samples { @rings = Rings() }
@@ -166,11 +122,6 @@ pub fn recolor(moment: Moment, tint: Tint) {
   if @shows_samples or tint == former { return }
   @rings.recolor(moment, tint)
   history.commit(followed: @rings.place_at(moment))
-}
-
-pub fn keep(packed: Text) {
-  @packed = packed
-  keeping.keep(packed)
 }
 
 pub fn undo() {

@@ -1,43 +1,11 @@
 // The buttons in the top corner.
 import icons { Icon }
 import widgets/dialog
-import widgets/toasts
 import ./help { show_help }
 import ./history
 import ./keeping
-import ./packing { pack }
 import ./session
-
-// A test can't make its browser refuse a copy, so it replaces this port's provider.
-pub port Copier {
-  write(text: Str) within 1m -> copied | refused
-}
-
-pub data BrowserCopier {}
-
-pub BrowserCopier is Copier {
-  fn write(self, text: Str) -> Copier.write {
-    if await Clipboard.write(text) { :copied } else { :refused }
-  }
-}
-
-// A link that the browser wouldn't copy, and that's shown instead.
-var uncopied_link: Text? = none
-
-action share() {
-  skip if running
-
-  (shared, link_before) = (session.rings, session.last_link)
-  link = keeping.link_to(pack(shared))
-  if await Copier.write(link) is :copied {
-    toasts.show("Link copied. Whoever opens it will see these rings.", kind: :success)
-  } else {
-    @uncopied_link = link
-  }
-
-  // A link that was opened while the browser was copying is the later of the two.
-  if session.last_link == link_before { session.note_shared(shared) }
-}
+import ./sharing
 
 pub view Toolbar() {
   <div class="toolbar">
@@ -52,7 +20,7 @@ pub view Toolbar() {
         <Icon name={icons.trash_2}/>
       </Tool>
       <Tool label="How it works" on.click={show_help()}><Icon name={icons.info}/></Tool>
-      <button class="share" disabled={not session.has_writing} on.click={share()}>
+      <button class="share" disabled={not session.has_writing} on.click={sharing.share()}>
         <Icon name={icons.link}/><span>"Share"</span>
       </button>
     </div>
@@ -63,10 +31,10 @@ pub view Toolbar() {
       </p>
     }
   </div>
-  if @uncopied_link is some(link) {
-    <dialog.Dialog aria-label="Share these rings" class="stack" on.close={@uncopied_link = none}>
+  if sharing.uncopied_link is some(link) {
+    <dialog.Dialog aria-label="Share these rings" class="stack" on.close={sharing.dismiss_link()}>
       <label>"Copy this link to share your rings" <input readonly value={link} autofocus/></label>
-      <button on.click={@uncopied_link = none}>"Done"</button>
+      <button on.click={sharing.dismiss_link()}>"Done"</button>
     </dialog.Dialog>
   }
 }

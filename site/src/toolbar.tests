@@ -1,8 +1,7 @@
-import test_tabs { css, role, wait }
-import ./packing { old_link }
+import test_tabs { css, wait }
 import ./visitor {
-  address_of, draw_bar, go_to_moment, lines_on_card, open_page, open_still, open_with_hi_and_sam,
-  order_of_play, point_to, rings_with_bar, says_unsent, shows_bar,
+  address_of, draw_bar, go_to_moment, lines_on_card, open_page, open_with_hi_and_sam, order_of_play,
+  point_to, rings_with_bar, shows_bar,
 }
 
 with test_tabs
@@ -82,33 +81,4 @@ test "following a link empties Undo and Redo, and leaving it doesn't bring them 
   expect tab.is_disabled("Undo") and tab.is_disabled("Redo")
   tab.click("Go to my own")
   expect order_of_play(tab) == "“HI” 1" and tab.is_disabled("Undo") and tab.is_disabled("Redo")
-}
-
-type RefusingCopier {}
-
-RefusingCopier is Copier {
-  fn write(self, _text: Str) -> Copier.write { :refused }
-}
-
-test "a link that the browser won't copy is shown whole" with Copier = RefusingCopier {} {
-  tab = open_page(address: "/#rings={old_link}")
-  tab.click("Share")
-  field = "Copy this link to share your rings"
-  expect tab.value(field).ends_with("/#rings={old_link}") and tab.is_focused(field)
-  expect tab.copied() is none and tab.count(css(".toast")) == 0
-
-  tab.click(field)
-  tab.click("Done")
-  expect tab.count(role(:dialog)) == 0
-}
-
-test "a link that's shown in the dialog counts as shared" with Copier = RefusingCopier {} {
-  tab = open_still(rings_with_bar(0))
-  draw_bar(tab, 100)
-  expect says_unsent(tab)
-  tab.click("Share")
-  tab.click("Done")
-  expect not says_unsent(tab)
-  tab.click("Undo")
-  expect says_unsent(tab)
 }

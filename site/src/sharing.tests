@@ -1,7 +1,5 @@
-// The notice that a reply on a link's rings is neither saved nor sent.
 import test_tabs { BrowserTab, css, role, wait }
-import ./packing { forged_spokes, unpack }
-import ./rings { Rings }
+import ./packing { forged_spokes, old_link, unpack }
 import ./visitor {
   address_of, draw_bar, is_seen_within, lies_within, open_page, open_still, rings_with_bar,
   says_unsent, shows_bar, type_words, unsent_notice,
@@ -136,4 +134,33 @@ test "a line can begin on the notice" {
   tab.point_at(css(".stage"), notice.x + notice.width - 10.0, notice.y - 30.0)
   tab.pointer_up()
   expect tab.address() != before
+}
+
+type RefusingCopier {}
+
+RefusingCopier is Copier {
+  fn write(self, _text: Str) -> Copier.write { :refused }
+}
+
+test "a link that the browser won't copy is shown whole" with Copier = RefusingCopier {} {
+  tab = open_page(address: "/#rings={old_link}")
+  tab.click("Share")
+  field = "Copy this link to share your rings"
+  expect tab.value(field).ends_with("/#rings={old_link}") and tab.is_focused(field)
+  expect tab.copied() is none and tab.count(css(".toast")) == 0
+
+  tab.click(field)
+  tab.click("Done")
+  expect tab.count(role(:dialog)) == 0
+}
+
+test "a link that's shown in the dialog counts as shared" with Copier = RefusingCopier {} {
+  tab = open_still(rings_with_bar(0))
+  draw_bar(tab, 100)
+  expect says_unsent(tab)
+  tab.click("Share")
+  tab.click("Done")
+  expect not says_unsent(tab)
+  tab.click("Undo")
+  expect says_unsent(tab)
 }
