@@ -1,13 +1,23 @@
 import browser
 import widgets/toasts
 import widgets/tooltips
+import ./clock
 import ./dock { Dock }
 import ./draft
 import ./hand { keep_touches }
 import ./help { Help, press_key }
+import ./history
+import ./session
 import ./sharing { BrowserCopier, Copier }
 import ./stage { Stage }
 import ./toolbar { Toolbar }
+
+// No control can steer the clock, or undo, while a line is still being drawn.
+claim never uses clock.go_to except [session.perform]
+claim never uses clock.jump_to except [session.perform]
+claim never uses clock.play_or_pause except [session.perform]
+claim never uses history.undo except [session.perform]
+claim never uses history.redo except [session.perform]
 
 with Copier = BrowserCopier {}
 

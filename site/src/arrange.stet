@@ -11,7 +11,7 @@ import ./swatches { ColorMenu }
 
 pub view PlayAsWritten() {
   fn press() {
-    session.play_as_written()
+    session.perform(:play_as_written)
     Window.focus("message-controls")
   }
 
@@ -35,7 +35,7 @@ pub view MessageControls() {
       class="erase"
       aria-label="Erase {describe(message)}"
       data-tip="Erase this message"
-      on.click={session.erase(message.moment)}
+      on.click={session.perform(:erase(message.moment))}
     >
       <Icon name={icons.eraser}/>
     </button>
@@ -57,7 +57,7 @@ fn neighbor_of(moment: Moment, way: Way) -> Moment? {
 view TradeButton(from: Moment, way: Way) {
   fn trade() {
     to = neighbor_of(from, way) else return
-    session.move(from, to)
+    session.perform(:move(from, to))
     if neighbor_of(to, way) is none { Window.focus("message-controls") }
   }
 

@@ -1,7 +1,5 @@
-// Where the rings are in their cycle. Whatever moves the clock first ends the line that's being
-// drawn, so that the line is kept at the moment when it was begun.
+// Where the rings are in their cycle. Controls move the clock through `session.perform`.
 import ./orbit { Moment, tick_of }
-import ./pen
 import ./player { Player }
 import ./session
 
@@ -36,18 +34,13 @@ pub fn begin_with(first: Moment) {
 }
 
 pub fn go_to(target: Moment) {
-  pen.finish()
   if prefers_stillness() { @player = Player.held_at(target) } else { @player.mode = :held(target) }
 }
 
 // Stops at once, since a glide would scatter a message that has only been given another moment.
-pub fn jump_to(target: Moment) {
-  pen.finish()
-  @player = Player.held_at(target)
-}
+pub fn jump_to(target: Moment) { @player = Player.held_at(target) }
 
 pub fn play_or_pause() {
-  pen.finish()
   if @is_playing { go_to(@moment) } else { @player.mode = :running }
 }
 

@@ -2,7 +2,7 @@
 import icons { Icon }
 import ./arrange { MessageControls, PlayAsWritten }
 import ./clock
-import ./lettering { Unwritable, most_letters }
+import ./lettering { Unwritable, lines_for, most_letters, tidy }
 import ./seals
 import ./session
 import ./sharing
@@ -22,7 +22,7 @@ pub view Dock() {
       <Shelf/>
       <MessageControls/>
       <PlayAsWritten/>
-      <button class="new" on.click={session.start_message()}>
+      <button class="new" on.click={session.perform(:start_message)}>
         <Icon name={icons.pen_line}/>"New message"
       </button>
       <WordsForm/>
@@ -71,7 +71,7 @@ fn hint() -> Str {
 }
 
 view PlayButton() {
-  <button class="primary play" on.click={clock.play_or_pause()}>
+  <button class="primary play" on.click={session.perform(:play_or_pause)}>
     if clock.is_playing {
       <Icon name={icons.pause}/><span>"Pause"</span>
     } else {
@@ -102,9 +102,8 @@ view WordsForm() {
   }
 
   fn submit() {
-    was_written = session.write_words(@typed) catch reason { return complain(reason) }
-
-    if was_written { @typed = "" }
+    lines = lines_for(@typed) catch reason { return complain(reason) }
+    if session.perform(:write_words(lines, tidy(@typed))) { @typed = "" }
   }
 
   <form class="words" on.submit={submit()} on.input={@problem = none}>

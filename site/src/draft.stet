@@ -44,7 +44,7 @@ pub fn enter() {
   @is_left = false
   to = parse_moment(@typed else return) else return complain()
   drop()
-  session.move(clock.moment, to)
+  session.perform(:move(clock.moment, to))
 }
 
 // A phone's number pad may have no Enter, so leaving the field counts too.

@@ -1,7 +1,6 @@
 // The keyboard's shortcuts, and the dialog that explains the page.
 import widgets/dialog
 import widgets/shortcuts { Command }
-import ./clock
 import ./lanes { lane_count, turns }
 import ./orbit { moment_count }
 import ./session
@@ -23,14 +22,16 @@ pub fn show_help() { @is_open = true }
 
 pub fn press_key(event: KeyEvent) {
   // Space plays too, but only if no control has the focus, since a button needs it for itself.
-  if event.key == " " and event.target_is_self and not event.repeat { return clock.play_or_pause() }
+  if event.key == " " and event.target_is_self and not event.repeat {
+    return session.perform(:play_or_pause)
+  }
 
   shortcut = @listener.press(event, commands) else return
   match shortcut {
-    :play => clock.play_or_pause()
-    :new_message => session.start_message()
-    :undo => session.undo()
-    :redo => session.redo()
+    :play => session.perform(:play_or_pause)
+    :new_message => session.perform(:start_message)
+    :undo => session.perform(:undo)
+    :redo => session.perform(:redo)
     :help => show_help()
   }
 }

@@ -67,7 +67,7 @@ pub fn lift(pointer: Int) {
 pub fn finish() {
   @waiting.clear()
   finished = @stroke.take() else return
-  _ = session.write(clock.moment, [finished.line])
+  session.write_line(finished.line)
 }
 
 // Forgets the line, for when a link is followed or left, and other rings come on show.

@@ -31,7 +31,7 @@ fn press(event: PointerEvent) {
   start = Place { x: event.client_x, y: event.client_y }
   bars = bars_to(start.x)
   from = session.stops.min_by(stop => (F64(stop) + 0.5 - bars).abs()) else return
-  clock.go_to(from)
+  session.perform(:go_to(from))
   if not session.shows_samples { @hold = Hold { pointer: event.id, start, from } }
 }
 
@@ -47,7 +47,7 @@ fn aim(event: PointerEvent) {
 fn drop(event: PointerEvent) {
   if @hold?.pointer != event.id { return }
   aim(event)
-  if @hold.take() is some(hold) and hold.to is some(to) { session.move(hold.from, to) }
+  if @hold.take() is some(hold) and hold.to is some(to) { session.perform(:move(hold.from, to)) }
 }
 
 fn abandon() { @hold = none }

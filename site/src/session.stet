@@ -4,7 +4,6 @@ import ./clock
 import ./history
 import ./ink { Line }
 import ./keeping
-import ./lettering { lines_for, tidy }
 import ./orbit { Moment }
 import ./pen
 import ./rings { Refusal, Rings, Tint }
@@ -41,36 +40,49 @@ pub fn dismiss_samples() {
   @shows_samples = false
 }
 
-// Stops the rings at the suggested moment, ready for the pen.
-pub fn start_message() {
-  pen.finish()
-  dismiss_samples()
-  if @rings.is_full() { return refuse(:too_many_messages) }
-  clock.go_to(@survey.suggested)
-}
+// For Undo and Redo.
+pub fn restore(take restored: Rings) { @rings = restored }
 
-// Typed words are a message of their own. They go where the rings are paused, if that's free, and
-// otherwise at the suggested moment. It returns false if the rings have no room for them.
-pub fn write_words(typed: Str) -> Bool {
-  lines = lines_for(typed)
-  pen.finish()
-  dismiss_samples()
-  is_paused_and_free = not clock.is_playing and not @rings.is_taken(clock.moment)
-  moment = if is_paused_and_free { clock.moment } else { @survey.suggested }
-  was_written = write(moment, lines, caption: tidy(typed))
-  if was_written { clock.go_to(moment) }
-  was_written
-}
+// All that a control or a key can ask of the rings or their clock.
+pub type Request =
+  | go_to(Moment)
+  | play_or_pause
+  | start_message
+  | write_words(lines: List<Line>, caption: Text)
+  | erase(Moment)
+  | clear
+  | move(from: Moment, to: Moment)
+  | play_as_written
+  | recolor(moment: Moment, tint: Tint)
+  | undo
+  | redo
 
-// If the rings refuse the lines, this tells the visitor why, and returns false.
-pub fn write(moment: Moment, lines: [Line], caption: Str = "") -> Bool {
-  @rings.write(moment, lines, caption: caption) catch refusal {
+// A line that's being drawn is finished first, so that it's kept at the moment when it was begun,
+// as a step of its own. If the rings refuse, this tells the visitor why, and returns false.
+pub fn perform(request: Request) -> ignorable Bool {
+  pen.finish()
+  carry_out(request) catch refusal {
     refuse(refusal)
     return false
   }
 
-  history.commit()
   true
+}
+
+fn carry_out(request: Request) {
+  match request {
+    :go_to(moment) => clock.go_to(moment)
+    :play_or_pause => clock.play_or_pause()
+    :start_message => start_message()
+    :write_words(lines, caption) => write_words(lines, caption)
+    :erase(moment) => erase(moment)
+    :clear => clear()
+    :move(from, to) => move(from, to)
+    :play_as_written => play_as_written()
+    :recolor(moment, tint) => recolor(moment, tint)
+    :undo => history.undo()
+    :redo => history.redo()
+  }
 }
 
 pub fn refuse(refusal: Refusal) { toasts.show(explain(refusal), kind: :warning) }
@@ -81,23 +93,44 @@ table explain(refusal: Refusal) -> Str {
   :off_the_rings     => "Ink only stays on the rings."
 }
 
-pub fn erase(moment: Moment) {
-  pen.finish()
+// Stops the rings at the suggested moment, ready for the pen.
+fn start_message() {
+  dismiss_samples()
+  if @rings.is_full() { fail Refusal.too_many_messages }
+  clock.go_to(@survey.suggested)
+}
+
+// Typed words are a message of their own. They go where the rings are paused, if that's free, and
+// otherwise at the suggested moment.
+fn write_words(lines: [Line], caption: Str) {
+  dismiss_samples()
+  is_paused_and_free = not clock.is_playing and not @rings.is_taken(clock.moment)
+  moment = if is_paused_and_free { clock.moment } else { @survey.suggested }
+  @rings.write(moment, lines, caption: caption)
+  history.commit()
+  clock.go_to(moment)
+}
+
+// For the pen, as it finishes a line.
+pub fn write_line(line: Line) {
+  @rings.write(clock.moment, [line]) catch refusal { return refuse(refusal) }
+  history.commit()
+}
+
+fn erase(moment: Moment) {
   if @rings.place_at(moment) is some(place) { seals.forget(place) }
   @rings.erase(moment)
   history.commit()
 }
 
-pub fn clear() {
-  pen.finish()
+fn clear() {
   seals.forget_all()
   @rings = Rings()
   history.commit()
 }
 
 // Moves a message to another moment, or trades it with the one that's there.
-pub fn move(from: Moment, to: Moment) {
-  pen.finish()
+fn move(from: Moment, to: Moment) {
   if @shows_samples or not @rings.is_taken(from) { return }
   if to != from {
     @rings.move(from, to)
@@ -107,8 +140,7 @@ pub fn move(from: Moment, to: Moment) {
   clock.jump_to(to)
 }
 
-pub fn play_as_written() {
-  pen.finish()
+fn play_as_written() {
   if @rings.plays_as_written() { return }
   @rings.play_as_written()
   history.commit(followed: 0)
@@ -116,23 +148,9 @@ pub fn play_as_written() {
 }
 
 // Gives a tint to the message at a moment, which trades with any other that has it.
-pub fn recolor(moment: Moment, tint: Tint) {
-  pen.finish()
+fn recolor(moment: Moment, tint: Tint) {
   former = @rings.message_at(moment)?.tint else return
   if @shows_samples or tint == former { return }
   @rings.recolor(moment, tint)
   history.commit(followed: @rings.place_at(moment))
 }
-
-pub fn undo() {
-  pen.finish()
-  history.undo()
-}
-
-pub fn redo() {
-  pen.finish()
-  history.redo()
-}
-
-// For Undo and Redo.
-pub fn restore(take restored: Rings) { @rings = restored }

@@ -1,5 +1,6 @@
 import random
 import test_tabs { BrowserTab, css, open_blank_tab, wait }
+import ./lettering { lines_for }
 import ./packing { pack }
 import ./rings { rings_with_spokes }
 import ./scatter { plain_scatter }

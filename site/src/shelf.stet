@@ -31,7 +31,7 @@ view Card(message: Message) {
       class="plain show"
       aria-label="Show {describe(message)}"
       data-tip="Gathers at moment {message.moment + 1}"
-      on.click={clock.go_to(message.moment)}
+      on.click={session.perform(:go_to(message.moment))}
     >
       if seals.is_sealed(message.moment) { "?" } else { <Sketch lines={message.lines}/> }
     </button>

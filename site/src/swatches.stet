@@ -44,7 +44,7 @@ view Swatch(message: Message, tint: Tint) {
     aria-label={tint.label}
     aria-description={warning}
     checked={is_present}
-    on.click={session.recolor(message.moment, tint)}
+    on.click={session.perform(:recolor(message.moment, tint))}
   >
     <span class="swatch" style.background-color={tint.color}>
       if is_present { <Icon name={icons.check}/> }

@@ -23,7 +23,7 @@ pub fn along(moment: F64) -> F64 {
 fn press_bar(event: PointerEvent) {
   if event.button != 0 { return }
   draft.drop()
-  clock.go_to(clock.moment)
+  session.perform(:go_to(clock.moment))
 }
 
 pub view Timeline() {
@@ -53,7 +53,7 @@ pub view Timeline() {
       max={moment_count}
       value={clock.moment + 1}
       on.pointerdown={press_bar(event)}
-      on.input={if Moment.of(value - 1) is some(moment) { clock.go_to(moment) }}
+      on.input={if Moment.of(value - 1) is some(moment) { session.perform(:go_to(moment)) }}
     />
   </div>
 }

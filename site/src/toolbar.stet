@@ -10,13 +10,17 @@ import ./sharing
 pub view Toolbar() {
   <div class="toolbar">
     <div class="tools">
-      <Tool label="Undo" disabled={not history.can_undo} on.click={session.undo()}>
+      <Tool label="Undo" disabled={not history.can_undo} on.click={session.perform(:undo)}>
         <Icon name={icons.undo_2}/>
       </Tool>
-      <Tool label="Redo" disabled={not history.can_redo} on.click={session.redo()}>
+      <Tool label="Redo" disabled={not history.can_redo} on.click={session.perform(:redo)}>
         <Icon name={icons.redo_2}/>
       </Tool>
-      <Tool label="Erase everything" disabled={not session.has_writing} on.click={session.clear()}>
+      <Tool
+        label="Erase everything"
+        disabled={not session.has_writing}
+        on.click={session.perform(:clear)}
+      >
         <Icon name={icons.trash_2}/>
       </Tool>
       <Tool label="How it works" on.click={show_help()}><Icon name={icons.info}/></Tool>
