@@ -3,7 +3,6 @@ import icons { Icon }
 import ./clock
 import ./draft
 import ./orbit { Moment, moment_count }
-import ./pen
 import ./rings { Message }
 import ./session
 import ./shelf { describe }
@@ -65,7 +64,7 @@ view TradeButton(from: Moment, way: Way) {
 }
 
 view MomentField(message: Message) {
-  <form on.submit={if pen.wet_ink is none { draft.enter() }}>
+  <form on.submit={draft.submit()}>
     <input
       aria-label="Moment of this message"
       aria-invalid={draft.complain.running}
@@ -76,7 +75,7 @@ view MomentField(message: Message) {
       value={draft.typed else "{message.moment + 1}"}
       on.input={draft.set(value)}
       on.change={draft.leave()}
-      on.keydown.escape={draft.drop()}
+      on.keydown.escape={draft.abandon()}
     />
     if draft.complain.running {
       <p class="complaint" role="alert">"A moment is a whole number from 1 to {moment_count}."</p>

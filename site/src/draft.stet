@@ -1,7 +1,6 @@
-// A moment that's been typed for the message that the rings are paused on, and not yet entered. A
-// line, a drag or a press on a bar drops it. People count moments from 1.
+// A moment that's been typed for the message that the rings are paused on, and not yet entered.
+// People count moments from 1.
 import ./clock
-import ./keeping
 import ./orbit { Moment, moment_count }
 import ./pen
 import ./pins
@@ -31,19 +30,17 @@ pub fn set(take text: Text?) {
   @is_left = false
 }
 
-pub fn drop() { set(none) }
+pub fn abandon() { set(none) }
 
-// What was typed for one message is never given to another, even its twin on other rings.
-task drop_on_change {
-  restart on clock.moment, clock.is_playing, session.rings, keeping.is_guest
-
-  drop()
+// A finger can draw while the field has the focus, and a move would cut its line short.
+pub fn submit() {
+  if not pen.is_drawing { enter() }
 }
 
-pub fn enter() {
+fn enter() {
   @is_left = false
   to = parse_moment(@typed else return) else return complain()
-  drop()
+  abandon()
   session.perform(:move(clock.moment, to))
 }
 

@@ -6,7 +6,6 @@ import router
 import storage
 import widgets/toasts
 import ./packing { pack, unpack }
-import ./pen
 import ./rings { Rings }
 import ./session
 import ./sharing
@@ -45,10 +44,10 @@ task open_kept_rings {
 
   if @known == @kept { return }
   found = unpack(@kept.packed) else return refuse_link()
-  if @is_guest or @known?.is_link == true { pen.abandon() }
+  involves_link = @is_guest or @known?.is_link == true
   @known = @kept
   sharing.note_opened(if @is_guest { found } else { none })
-  session.open(found, @kept.packed)
+  session.open(found, @kept.packed, if involves_link { :link_opened_or_left } else { :save_opened })
 }
 
 // Following the link that's already in the address gives nothing new to read, but still opens it.

@@ -1,8 +1,8 @@
 // The line that's being drawn. It joins the rings when it's finished.
 import ./camera { Camera }
 import ./clock
-import ./draft
 import ./ink { Line, Point }
+import ./interruptions { interrupt }
 import ./rings { Message }
 import ./session
 
@@ -14,7 +14,8 @@ var stroke: Stroke? = none
 // there draws, so a thumb can rest on the sky.
 var waiting = Map<Int, Point>()
 
-pub live is_down = @stroke is not none or not @waiting.is_empty()
+pub live is_drawing = @stroke is not none
+pub live is_down = @is_drawing or not @waiting.is_empty()
 
 pub live wet_ink: Message? = if @stroke is some(stroke) {
   Message {
@@ -29,7 +30,7 @@ pub live wet_ink: Message? = if @stroke is some(stroke) {
 // A second finger is ignored, so that it doesn't spoil the first one's line.
 pub fn press(pointer: Int, point: Point, camera: Camera) {
   lift(pointer)
-  if @stroke is not none { return }
+  if @is_drawing { return }
   @waiting[pointer] = point
   move(pointer, point, camera)
 }
@@ -47,7 +48,7 @@ pub fn move(pointer: Int, point: Point, camera: Camera) {
 }
 
 fn draw(pointer: Int, take line: Line) {
-  draft.drop()
+  interrupt(:hand_takes_over)
   session.dismiss_samples()
   if session.rings.refusal_of(clock.moment, line.dust()) is some(refusal) {
     finish()
@@ -70,13 +71,7 @@ pub fn finish() {
   session.write_line(finished.line)
 }
 
-// Forgets the line, for when a link is followed or left, and other rings come on show.
-pub fn abandon() { @stroke = none }
-
-// A button that's let go in another window, or after the page has gone, may never be reported.
-task finish_on_leaving {
-  loop {
-    await Window.wait_for(["blur", "pagehide"])
-    finish()
-  }
+pub fn abandon() {
+  @waiting.clear()
+  @stroke = none
 }

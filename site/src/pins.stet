@@ -1,9 +1,7 @@
-// The messages' pins on the timeline. A drag changes nothing until its pin is dropped.
+// The messages' pins on the timeline. A drag changes nothing until its pin is let go.
 import page
-import ./clock
-import ./draft
 import ./hand { Place, places_in }
-import ./keeping
+import ./interruptions { interrupt }
 import ./orbit { Moment, moment_count }
 import ./rings { after_trade }
 import ./session
@@ -40,38 +38,23 @@ fn aim(event: PointerEvent) {
     has_left = places_in(event.handle).any(place => place.distance_to(hold.start) > longest_slip)
     if hold.to is none and not has_left { return }
     hold.to = bars_to(event.client_x).floor().to_int_clamped(0, moment_count - 1)
-    draft.drop()
+    interrupt(:hand_takes_over)
   }
 }
 
-fn drop(event: PointerEvent) {
+fn lift(event: PointerEvent) {
   if @hold?.pointer != event.id { return }
   aim(event)
   if @hold.take() is some(hold) and hold.to is some(to) { session.perform(:move(hold.from, to)) }
 }
 
-fn abandon() { @hold = none }
+pub fn abandon() { @hold = none }
 
 task abandon_on_escape {
   run while @is_held
 
   await Window.wait_for_key("Escape")
   abandon()
-}
-
-task abandon_on_change {
-  restart on session.rings, keeping.is_guest, keeping.own_save
-
-  abandon()
-}
-
-// Following the link that's already in the address changes none of those, and a button that's let
-// go in another window may never be reported.
-task abandon_on_leaving {
-  loop {
-    await Window.wait_for(["popstate", "blur"])
-    abandon()
-  }
 }
 
 // Where a message's pin is drawn, which is where it would be if the drag ended now.
@@ -89,7 +72,7 @@ pub view Pins() {
       style.color={message.tint.color}
       on.pointerdown={press(event)}
       on.pointermove={aim(event)}
-      on.pointerup={drop(event)}
+      on.pointerup={lift(event)}
       on.pointercancel={if @hold?.pointer == event.id { abandon() }}
       on.contextmenu={if @is_held { event.prevent_default() }}
     >

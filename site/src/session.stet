@@ -3,9 +3,9 @@ import widgets/toasts
 import ./clock
 import ./history
 import ./ink { Line }
+import ./interruptions { Interruption, interrupt }
 import ./keeping
 import ./orbit { Moment }
-import ./pen
 import ./rings { Refusal, Rings, Tint }
 import ./samples { samples }
 import ./scatter
@@ -23,13 +23,13 @@ pub live has_writing = not (@shows_samples or @stops.is_empty())
 pub live has_suggestion = @has_writing and not @rings.is_full()
 
 // Starts afresh with a save's rings or a link's, which were read from `packed`.
-pub fn open(found: Rings, packed: Str) {
+pub fn open(found: Rings, packed: Str, cause: Interruption) {
   @rings = found
   seals.begin_with(if keeping.is_guest { found.messages.size } else { 0 })
   history.begin_with(packed)
 
-  // If another tab has saved in the middle of a line, the line joins what it saved.
-  pen.finish()
+  // A line that this finishes may be all that the rings hold, and then there's no greeting.
+  interrupt(cause)
   @shows_samples = @rings.messages.is_empty()
   if @shows_samples { @rings = samples() }
   clock.begin_with(@stops[0])
@@ -60,7 +60,7 @@ pub type Request =
 // A line that's being drawn is finished first, so that it's kept at the moment when it was begun,
 // as a step of its own. If the rings refuse, this tells the visitor why, and returns false.
 pub fn perform(request: Request) -> ignorable Bool {
-  pen.finish()
+  interrupt(:request)
   carry_out(request) catch refusal {
     refuse(refusal)
     return false

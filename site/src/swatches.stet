@@ -2,19 +2,11 @@
 import icons { Icon }
 import widgets/floating
 import widgets/menus
-import ./keeping
 import ./rings { Message, Tint }
 import ./session
 import ./shelf { describe }
 
 pub view ColorMenu(message: Message) {
-  // It's never left open for another message, even this one's twin on other rings.
-  task close_on_change {
-    restart on message.moment, session.rings, keeping.is_guest
-
-    menus.close_menu()
-  }
-
   <menus.Menu
     class="color"
     aria-label="Color of this message"

@@ -1,6 +1,6 @@
 // The whole cycle from left to right, with a bar for each moment. People count moments from 1.
 import ./clock
-import ./draft
+import ./interruptions { interrupt }
 import ./orbit { Moment, moment_count, ticks_per_moment }
 import ./pins { Pins }
 import ./session
@@ -22,7 +22,7 @@ pub fn along(moment: F64) -> F64 {
 // A press on the bar that the slider is already at sends no input, but counts like any other.
 fn press_bar(event: PointerEvent) {
   if event.button != 0 { return }
-  draft.drop()
+  interrupt(:hand_takes_over)
   session.perform(:go_to(clock.moment))
 }
 
