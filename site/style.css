@@ -45,19 +45,6 @@ h1 em { display: block; font-size: 1.75em; color: #ffe3b0 }
 /* At the bottom, a toast would cover the controls. */
 .toasts { --toasts-inset: 4rem 1.75rem auto auto }
 
-/* Why a field was refused. */
-.complaint {
-  position: absolute;
-  inset: auto 0 calc(100% + 0.5rem) auto;
-  width: max-content;
-  max-width: 90vw;
-  padding: 0.5rem 0.75rem;
-  border: 1px solid #ff9fbd66;
-  border-radius: var(--radius);
-  color: #ffd0de;
-  background: #2a1424;
-}
-
 dialog, .toast, [role=menu] { background: #14162c }
 
 .help { width: 34rem; line-height: 1.55 }

@@ -10,10 +10,10 @@ input { width: 100%; text-align: center; font-variant-numeric: tabular-nums }
 .erase :global(svg) { margin: 0 }
 
 /* On a phone it lies over the cards. */
-.complaint { pointer-events: none }
+.controls :global(.complaint) { pointer-events: none }
 
 @media (max-width: 35rem) {
   button { font-size: 0.8rem }
   .order { padding-inline: 0.2rem }
-  .complaint { inset-inline: 0 auto }
+  .controls :global(.complaint) { inset-inline: 0 auto }
 }

@@ -1,8 +1,9 @@
 // The controls that change when messages gather. People count moments from 1.
 import icons { Icon }
 import ./clock
+import ./complaint { Complaint }
 import ./draft
-import ./orbit { Moment, moment_count }
+import ./orbit { Moment }
 import ./rings { Message }
 import ./session
 import ./shelf { describe }
@@ -67,7 +68,7 @@ view MomentField(message: Message) {
   <form on.submit={draft.submit()}>
     <input
       aria-label="Moment of this message"
-      aria-invalid={draft.complain.running}
+      aria-invalid={draft.refusal is not none}
       data-tip="Gathers at this moment"
       inputmode="numeric"
       autocomplete="off"
@@ -77,8 +78,6 @@ view MomentField(message: Message) {
       on.change={draft.leave()}
       on.keydown.escape={draft.abandon()}
     />
-    if draft.complain.running {
-      <p class="complaint" role="alert">"A moment is a whole number from 1 to {moment_count}."</p>
-    }
+    <Complaint reason={draft.refusal}/>
   </form>
 }

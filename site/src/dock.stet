@@ -2,6 +2,7 @@
 import icons { Icon }
 import ./arrange { MessageControls, PlayAsWritten }
 import ./clock
+import ./complaint { Complaint, fading_complaint }
 import ./lettering { Unwritable, lines_for, most_letters, tidy }
 import ./seals
 import ./session
@@ -90,31 +91,22 @@ fn explain(problem: Unwritable) -> Text {
 
 view WordsForm() {
   var typed = ""
-  var problem: Unwritable? = none
-
-  // The complaint covers some of the controls, so it doesn't stay.
-  action complain(reason: Unwritable) {
-    restart if running
-
-    @problem = reason
-    await sleep(6s)
-    @problem = none
-  }
+  live complaint = fading_complaint()
 
   fn submit() {
-    lines = lines_for(@typed) catch reason { return complain(reason) }
+    lines = lines_for(@typed) catch problem { return @complaint.make(explain(problem)) }
     if session.perform(:write_words(lines, tidy(@typed))) { @typed = "" }
   }
 
-  <form class="words" on.submit={submit()} on.input={@problem = none}>
+  <form class="words" on.submit={submit()} on.input={@complaint.withdraw()}>
     <input
       aria-label="Words to write"
-      aria-invalid={@problem is not none}
+      aria-invalid={@complaint.reason is not none}
       placeholder="Type a message"
       autocomplete="off"
       value={edit @typed}
     />
     <button>"Write"</button>
-    if @problem is some(problem) { <p class="complaint" role="alert">{explain(problem)}</p> }
+    <Complaint reason={@complaint.reason}/>
   </form>
 }

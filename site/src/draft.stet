@@ -1,31 +1,31 @@
 // A moment that's been typed for the message that the rings are paused on, and not yet entered.
 // People count moments from 1.
 import ./clock
+import ./complaint { fading_complaint }
 import ./orbit { Moment, moment_count }
 import ./pen
 import ./pins
 import ./session
+
+const not_a_moment = "A moment is a whole number from 1 to {moment_count}."
 
 pub var typed: Text? = none
 
 // Whether the field has been left with this in it.
 var is_left = false
 
+// A moment that's refused stays in the field for as long as the complaint is shown.
+live complaint = fading_complaint(on.fade: @typed = none)
+
+pub live refusal = @complaint.reason
+
 fn parse_moment(text: Str) -> Moment? {
   number = try text.trim().to_int()
   if 1 <= number <= moment_count { number - 1 } else { none }
 }
 
-// It lasts as long as the complaint is shown, which covers some of the controls.
-pub action complain() {
-  restart if running
-
-  await sleep(6s)
-  @typed = none
-}
-
 pub fn set(take text: Text?) {
-  complain.stop()
+  @complaint.withdraw()
   @typed = text
   @is_left = false
 }
@@ -39,7 +39,7 @@ pub fn submit() {
 
 fn enter() {
   @is_left = false
-  to = parse_moment(@typed else return) else return complain()
+  to = parse_moment(@typed else return) else return @complaint.make(not_a_moment)
   abandon()
   session.perform(:move(clock.moment, to))
 }
