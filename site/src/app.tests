@@ -1,8 +1,8 @@
-import test_tabs { css, open_blank_tab, wait }
+import test_tabs { css, wait }
 import ./packing { old_link, unpack }
 import ./visitor {
   draw_bar, go_to_moment, is_seen_within, is_stopped_at, open_page, open_still, order_of_play,
-  rings_with_bar, shows_bar, shows_greeting, type_words,
+  rings_with_bar, shows_bar, shows_greeting, submit_words, type_words,
 }
 
 with test_tabs
@@ -23,8 +23,7 @@ test "a greeting gathers by itself, and makes way for the visitor's first line" 
 }
 
 test "New message clears the greeting away, which is no step and isn't saved" {
-  tab = open_page()
-  tab.resize(1280, 800)
+  tab = open_page(size: (1280, 800))
   tab.click("New message")
   wait(3s)
   expect order_of_play(tab) == "" and is_stopped_at(tab, 1) and tab.is_disabled("Undo")
@@ -34,10 +33,7 @@ test "New message clears the greeting away, which is no step and isn't saved" {
 }
 
 test "somebody who prefers less motion finds the greeting clear and still" {
-  tab = open_blank_tab()
-  tab.set_reduced_motion(true)
-  tab.visit("/")
-  wait(200ms)
+  tab = open_page(size: (1280, 800), is_still: true)
   expect tab.is_visible("Play") and shows_greeting(tab)
 }
 
@@ -49,8 +45,7 @@ test "the page fits small screens, and the picture keeps its size as messages ar
   wait(400ms)
   stage = tab.bounding_box(css(".stage"))
   for words in ["1", "2", "3", "4", "5", "6"] {
-    tab.type("Words to write", words)
-    tab.click("Write")
+    submit_words(tab, words)
     expect tab.bounding_box(css(".stage")) == stage
   }
 

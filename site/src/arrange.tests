@@ -1,12 +1,12 @@
-import test_tabs { css, open_blank_tab, role, wait }
+import test_tabs { css, role, wait }
 import ./clock { next_rest }
-import ./packing { old_proposal, pack }
+import ./packing { old_proposal }
 import ./rings { rings_with_spokes }
 import ./visitor {
-  address_of, drag_pin, draw_bar, go_to_moment, is_stopped_at, lies_within, lines_on_card,
-  moment_field, move_by_field, open_page, open_still, open_with_hi, open_with_the_four,
-  order_of_play, point_to, rings_with_bar, says_unsent, shows_bar, suggests, tab_to, the_four,
-  the_four_as_written, type_words,
+  address_of, card, click_at, drag_pin, draw_bar, go_to_moment, has_no_save, has_saved,
+  is_stopped_at, lies_within, lines_on_card, moment_field, move_by_field, open_page, open_still,
+  open_with_hi, open_with_the_four, order_of_play, point_to, put_save, rings_with_bar, says_unsent,
+  shows_bar, suggests, tab_to, the_four, the_four_as_written, type_words,
 }
 
 with test_tabs
@@ -88,14 +88,14 @@ test "a moment that's been typed and not entered doesn't cut a line short" {
 test "a moment that's typed on a link's rings doesn't follow the visitor Back to their own" {
   tab = open_page()
   tab.set_reduced_motion(true)
-  own = "\"{pack(rings_with_bar(0))}\""
-  tab.store(:unsent, "rings", own)
+  own = rings_with_bar(0)
+  put_save(tab, own)
   tab.visit(address_of(rings_with_bar(0)))
   tab.type(moment_field, "50")
   tab.back()
   tab.press("enter")
   tab.press("tab")
-  expect tab.value(moment_field) == "6" and tab.stored(:unsent, "rings") == own
+  expect tab.value(moment_field) == "6" and has_saved(tab, own)
 }
 
 test "the controls show just while paused on a message that isn't the greeting" {
@@ -113,8 +113,8 @@ test "the controls show just while paused on a message that isn't the greeting" 
 
 test "a trade on a link's rings is a reply, and gives away no hidden message" {
   tab = open_still(rings_with_spokes([20, 60, 100]))
-  own = "\"{pack(rings_with_bar(100))}\""
-  tab.store(:unsent, "rings", own)
+  own = rings_with_bar(100)
+  put_save(tab, own)
   sent = "the gold drawing 21, the hidden ice blue message 61, the hidden rose message 101"
   traded = "the hidden ice blue message 21, the gold drawing 61, the hidden rose message 101"
   expect order_of_play(tab) == sent
@@ -126,7 +126,7 @@ test "a trade on a link's rings is a reply, and gives away no hidden message" {
     expect says_unsent(tab) == is_traded and is_stopped_at(tab, if is_traded { 61 } else { 21 })
   }
 
-  expect tab.stored(:unsent, "rings") == own
+  expect has_saved(tab, own)
 }
 
 test "Play as written puts the four in order, as one step for Undo" {
@@ -161,7 +161,7 @@ test "the greeting, and a link from before the order of writing was kept, play a
   expect tab.is_disabled("Play as written")
   tab.set_reduced_motion(true)
   tab.visit("/#rings={old_proposal}")
-  for place in 1..=4 { tab.click(css(".shelf li:nth-child({place}) .show")) }
+  for place in 1..=4 { tab.click(card(place)) }
   expect order_of_play(tab) == the_four and tab.is_disabled("Play as written")
 }
 
@@ -169,7 +169,7 @@ test "Play as written on a link's rings is a reply, and its Undo gives away no h
   tab = open_still(rings_with_spokes([100, 60, 20]))
   tab.click("Play as written")
   dealt = "the gold drawing 21, the hidden ice blue message 61, the rose drawing 101"
-  expect order_of_play(tab) == dealt and says_unsent(tab) and tab.stored(:unsent, "rings") is none
+  expect order_of_play(tab) == dealt and says_unsent(tab) and has_no_save(tab)
   tab.click("Undo")
   expect tab.texts(css(".show")) == ["", "?", ""] and is_stopped_at(tab, 101)
   expect not says_unsent(tab)
@@ -177,12 +177,7 @@ test "Play as written on a link's rings is a reply, and its Undo gives away no h
 
 test "on a small phone, each of six messages can be chosen, moved and erased by touch" {
   set_time_limit(180s)
-  tab = open_blank_tab()
-  tab.add_touch_screen()
-  tab.resize(320, 480)
-  tab.set_frame_rate(5)
-  tab.visit("/")
-  wait(400ms)
+  tab = open_page(size: (320, 480), has_touch: true)
   places = tab.bounding_boxes(css(".stage, .timeline"))
   typed = ["WILL", "YOU", "MARRY", "ME?", "LOVE FROM", "SAM"]
   for words in typed {
@@ -257,8 +252,6 @@ test "a pin's drag by mouse drops a moment that was typed, and a click on the sk
   tab.click("Undo")
   expect order_of_play(tab) == "“HI” 1"
   tab.type(moment_field, "100")
-  point_to(tab, -400, 300)
-  tab.pointer_down()
-  tab.pointer_up()
+  click_at(tab, -400, 300)
   expect order_of_play(tab) == "“HI” 100" and lines_on_card(tab).size == lines
 }

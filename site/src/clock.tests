@@ -1,8 +1,7 @@
 import test_tabs { BrowserTab, css, wait }
 import ./orbit { Moment }
-import ./packing { pack }
 import ./rings { Rings }
-import ./visitor { bar, open_page, open_still, shows_bar }
+import ./visitor { address_of, bar, open_page, open_still, shows_bar }
 
 with test_tabs
 
@@ -39,7 +38,7 @@ fn frames_until(tab: BrowserTab, is_moving: Bool = true) -> Int {
 
 test "playing rests on each of six messages in turn, and only that one is clear" {
   set_time_limit(180s)
-  tab = open_page(address: "/#rings={pack(six_bars())}")
+  tab = open_page(address: address_of(six_bars()))
   for turn, (moment, x) in bars + [bars[0]] {
     expect next_rest(tab) == ("{moment + 1}", [x])
 
@@ -53,7 +52,7 @@ test "a link plays its first message first, even if its last is just before that
   var rings = Rings()
   rings.write(0, [bar(-150)])
   rings.write(each(125, 126), [bar(90)])
-  tab = open_page(address: "/#rings={pack(rings)}")
+  tab = open_page(address: address_of(rings))
   expect tab.texts(css(".show")) == ["?", "?"]
   expect next_rest(tab) == ("1", [-150])
 }

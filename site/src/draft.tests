@@ -1,9 +1,8 @@
 import test_tabs { BrowserTab, css, role, wait }
-import ./packing { pack }
 import ./rings { rings_with_spokes }
 import ./visitor {
   across_to, address_of, bar, camera_of, hi_and_sam, is_stopped_at, lines_on_card, moment_field,
-  move_by_field, open_page, open_still, open_with_hi_and_sam, order_of_play, point_to,
+  move_by_field, open_page, open_still, open_with_hi_and_sam, order_of_play, point_to, put_save,
   rings_with_bar,
 }
 
@@ -150,7 +149,7 @@ test "if the rings change or play while the mouse is down on the sky, what was t
   own = rings_with_spokes([20])
   tab = open_page()
   tab.set_reduced_motion(true)
-  tab.store(:unsent, "rings", "\"{pack(own)}\"")
+  put_save(tab, own)
   interruption = each(Interruption.all)
   if interruption == :back { tab.visit(address_of(own)) }
   tab.type(moment_field, "100")
@@ -159,7 +158,7 @@ test "if the rings change or play while the mouse is down on the sky, what was t
 
   match interruption {
     :back => tab.back()
-    :other_tab_saves => tab.store(:unsent, "rings", "\"{pack(rings_with_spokes([20, 60]))}\"")
+    :other_tab_saves => put_save(tab, rings_with_spokes([20, 60]))
     :play => tab.press("p")
   }
 

@@ -1,5 +1,5 @@
 import test_tabs { css, role, wait }
-import ./visitor { draw_bar, has_ink, open_page, point_to, shows_bar }
+import ./visitor { begin_bar, draw_bar, has_ink, open_page, point_to, shows_bar }
 
 with test_tabs
 
@@ -35,9 +35,7 @@ test "the shortcuts work, except while words are being typed" {
 
 test "a key that's pressed in the middle of a line ends it, and keeps it at its own moment" {
   tab = open_page()
-  point_to(tab, 0, 220)
-  tab.pointer_down()
-  point_to(tab, 0, 340)
+  begin_bar(tab, 0)
   tab.press(each("p", "n"))
   wait(2s)
   point_to(tab, 150, 340)

@@ -1,9 +1,8 @@
 // Where the columns differ. What ends each thing is tested beside the thing itself.
 import test_tabs { BrowserTab, css, role }
-import ./packing { pack }
 import ./visitor {
   address_of, carry_pin, color_button, lines_on_card, moment_field, open_still, order_of_play,
-  point_to, rings_with_bar,
+  point_to, put_save, rings_with_bar,
 }
 
 with test_tabs
@@ -14,7 +13,7 @@ type Distraction = same_link | other_tab_saves
 fn distract(tab: BrowserTab, distraction: Distraction) {
   match distraction {
     :same_link => tab.visit(address_of(rings_with_bar(0)))
-    :other_tab_saves => tab.store(:unsent, "rings", "\"{pack(rings_with_bar(100))}\"")
+    :other_tab_saves => put_save(tab, rings_with_bar(100))
   }
 }
 

@@ -2,8 +2,8 @@ import test_tabs { BrowserTab, TabStorageArea, css, wait }
 import ./packing { forged_spokes, old_link }
 import ./rings { rings_with_spokes }
 import ./visitor {
-  draw_bar, go_to_moment, is_seen_within, open_page, open_still, open_with_hi, order_of_play,
-  shows_bar, shows_greeting,
+  card, copied_address, draw_bar, go_to_moment, is_seen_within, open_page, open_still, open_with_hi,
+  order_of_play, save_text, shows_bar, shows_greeting,
 }
 
 with test_tabs
@@ -19,9 +19,9 @@ fn shared_bar(x: Int) -> Text {
   draw_bar(tab, x)
   tab.click("Share")
   expect tab.is_visible("Link copied. Whoever opens it will see these rings.")
-  link = tab.copied() else panic("nothing was copied")
+  address = copied_address(tab)
   tab.close()
-  "/#{link.cut('#').1 else ""}"
+  address
 }
 
 fn gathers_bar(tab: BrowserTab, x: Int) -> Bool { is_seen_within(5, () => shows_bar(tab, x)) }
@@ -37,16 +37,14 @@ test "a drawing is still there after a reload, at its own moment" {
 test "rings that were saved or sent earlier still open, with all six of their messages" {
   tab = open_page()
   if each(some(TabStorageArea.unsent), some(TabStorageArea.local), none) is some(area) {
-    tab.store(area, "rings", "\"{old_link}\"", is_heard: false)
+    tab.store(area, "rings", save_text(old_link), is_heard: false)
     tab.reload()
   } else {
     tab.visit("/#rings={old_link}")
   }
 
-  tips = List.filled_by(
-    tab.count(css(".show")),
-    place => tab.attribute(css(".shelf li:nth-child({place + 1}) .show"), "data-tip"),
-  )
+  tips =
+    List.filled_by(tab.count(css(".show")), place => tab.attribute(card(place + 1), "data-tip"))
   expect tips == [1, 18, 41, 42, 91, 127].map(moment => some("Gathers at moment {moment}"))
   go_to_moment(tab, 41)
   expect shows_bar(tab, -60) and shows_bar(tab, 0) and tab.is_visible("Show “HI ♥”")
@@ -54,7 +52,7 @@ test "rings that were saved or sent earlier still open, with all six of their me
 
 test "rings that an earlier version saved can be added to, and stay erased" {
   tab = open_page()
-  tab.store(:local, "rings", "\"{forged_spokes([(3, :ice)])}\"", is_heard: false)
+  tab.store(:local, "rings", save_text(forged_spokes([(3, :ice)])), is_heard: false)
   tab.reload()
   go_to_moment(tab, 60)
   draw_bar(tab, 100)
@@ -68,7 +66,7 @@ test "rings that an earlier version saved can be added to, and stay erased" {
 
 test "rings that an earlier version saved can be erased as the first change, and brought back" {
   tab = open_page()
-  tab.store(:local, "rings", "\"{forged_spokes([(3, :ice)])}\"", is_heard: false)
+  tab.store(:local, "rings", save_text(forged_spokes([(3, :ice)])), is_heard: false)
   tab.reload()
   tab.click("Erase everything")
   expect tab.count(css(".pin")) == 0
@@ -81,7 +79,7 @@ test "rings that an earlier version saved can be erased as the first change, and
 // The first is what a later version of the format might hold.
 test "saved rings that can't be read are reported, and aren't lost to the next line" {
   set_time_limit(120s)
-  saved = each("\"Aw{old_link[2..]}\"", "\"{old_link[..100]}\"", "not JSON")
+  saved = each(save_text("Aw{old_link[2..]}"), save_text(old_link[..100]), "not JSON")
   area = each(TabStorageArea.unsent, TabStorageArea.local)
   tab = open_page()
   tab.store(area, "rings", saved, is_heard: false)
@@ -188,7 +186,7 @@ test "the shelf doesn't give away a link's message before it has gathered" {
 
 test "a visitor who has tried their own link goes back to rings that aren't hidden" {
   tab = open_page()
-  tab.store(:unsent, "rings", "\"{old_link}\"", is_heard: false)
+  tab.store(:unsent, "rings", save_text(old_link), is_heard: false)
   tab.visit("/#rings={old_link}")
   tab.reload()
   expect tab.is_visible(written_to_you)
@@ -200,7 +198,7 @@ test "Redo can't carry a reply from a visitor's own link into their own rings" {
   tab = open_page()
   draw_bar(tab, -100)
   tab.click("Share")
-  tab.visit("/#{tab.copied()?.cut('#').1 else ""}")
+  tab.visit(copied_address(tab))
   draw_bar(tab, 100)
   tab.click("Undo")
   expect tab.is_enabled("Redo")

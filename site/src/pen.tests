@@ -1,23 +1,11 @@
 import test_tabs { BrowserTab, css, wait }
-import ./packing { pack }
 import ./rings { Rings }
 import ./visitor {
-  address_of, bar, camera_of, go_to_moment, has_ink, lines_on_card, open_page, open_still,
-  open_with_hi, point_to, rings_with_bar, shows_bar, type_words,
+  address_of, bar, begin_bar, camera_of, go_to_moment, has_ink, has_saved, lines_on_card, open_page,
+  open_still, open_with_hi, point_to, put_save, rings_with_bar, shows_bar, type_words,
 }
 
 with test_tabs
-
-// Draws as `draw_bar` does, but leaves the pen down.
-fn begin_bar(tab: BrowserTab, x: Int) {
-  point_to(tab, x, 220)
-  tab.pointer_down()
-  point_to(tab, x, 340)
-}
-
-fn has_saved(tab: BrowserTab, rings: Rings) -> Bool {
-  tab.stored(:unsent, "rings") == "\"{pack(rings)}\""
-}
 
 test "two tabs that are drawn on at the same time keep both lines" {
   set_time_limit(120s)
@@ -46,7 +34,7 @@ test "whatever interrupts a line, it's saved at its own moment, with whatever el
   tab.set_reduced_motion(true)
   var rings = Rings()
   rings.write(5, [bar(-100)])
-  tab.store(:unsent, "rings", "\"{pack(rings)}\"")
+  put_save(tab, rings)
   tab.type("Moment in the cycle", "60")
   begin_bar(tab, 100)
 
@@ -55,11 +43,11 @@ test "whatever interrupts a line, it's saved at its own moment, with whatever el
     :help => tab.press("?")
     :other_tab_writes => {
       rings.write(59, [bar(0)])
-      tab.store(:unsent, "rings", "\"{pack(rings)}\"")
+      put_save(tab, rings)
     }
     :other_tab_erases => {
       rings = Rings()
-      tab.store(:unsent, "rings", "\"{pack(rings)}\"")
+      put_save(tab, rings)
     }
   }
 
@@ -115,7 +103,7 @@ test "however a link is left with the pen down, the rest of the stroke leaves ow
   set_time_limit(180s)
   own = if each(false, true) { rings_with_bar(-100) } else { Rings() }
   tab = open_page()
-  tab.store(:unsent, "rings", "\"{pack(own)}\"")
+  put_save(tab, own)
   tab.visit(address_of(rings_with_bar(-100)))
   point_to(tab, 0, 0)
   tab.pointer_down()

@@ -1,12 +1,12 @@
-import test_tabs { BrowserTab, css, open_blank_tab, wait }
+import test_tabs { BrowserTab, css, wait }
 import ./lettering { lines_for }
-import ./packing { pack }
 import ./rings { rings_with_spokes }
 import ./timeline { click_bar, moments_under }
 import ./visitor {
-  across_to, address_of, carry_pin, drag_pin, has_ink, hi_and_sam, is_stopped_at, lies_within,
-  open_page, open_still, open_with_hi_and_sam, open_with_the_four, order_of_play, point_above,
-  rings_with_bar, says_unsent, suggests, the_four_as_written, type_words,
+  across_to, address_of, card, carry_pin, copied_address, drag_pin, has_ink, has_no_save, has_saved,
+  hi_and_sam, is_stopped_at, lies_within, open_page, open_still, open_with_hi, open_with_hi_and_sam,
+  open_with_the_four, order_of_play, point_above, put_save, rings_with_bar, says_unsent, suggests,
+  the_four_as_written,
 }
 
 with test_tabs
@@ -50,8 +50,8 @@ test "a pin that's dropped on another trades with it, and the order of writing i
   tab.set_reduced_motion(true)
   tab.reload()
   tab.click("Share")
-  if each(false, true) { tab.visit("/#{tab.copied()?.cut('#').1 else ""}") }
-  for place in 1..=4 { tab.click(css(".shelf li:nth-child({place}) .show")) }
+  if each(false, true) { tab.visit(copied_address(tab)) }
+  for place in 1..=4 { tab.click(card(place)) }
   expect order_of_play(tab) == traded
   tab.click("Play as written")
   expect order_of_play(tab) == the_four_as_written
@@ -91,7 +91,7 @@ test "the greeting's pins go to their messages, but can't be dragged" {
   tab = open_page()
   drag_pin(tab, 53, 70)
   expect moments_under(tab, ".pin") == [13, 53, 97] and tab.value("Moment in the cycle") == "53"
-  expect tab.is_disabled("Undo") and tab.stored(:unsent, "rings") is none
+  expect tab.is_disabled("Undo") and has_no_save(tab)
 }
 
 fn carry_by_finger(tab: BrowserTab, from: Int, to: Int, finger: Int = 1) {
@@ -130,9 +130,7 @@ fn is_aim_legible(tab: BrowserTab, moment: Int, width: Int, height: Int) -> Bool
 }
 
 test "the hint makes way for a dragged pin's number, and is back when the drag ends" {
-  tab = open_page()
-  tab.resize(1280, 800)
-  type_words(tab, "HI")
+  tab = open_with_hi()
   hint = "This message gathers here. Add to it, or press Play to let it go."
   places = tab.bounding_boxes(css(".stage, .timeline"))
   expect tab.is_visible(hint)
@@ -147,12 +145,7 @@ test "a dragged pin's number is clear of what's said on a link's rings too" {
   set_time_limit(120s)
 
   // A touch screen has larger buttons, which push the way home down.
-  tab = open_blank_tab()
-  tab.add_touch_screen()
-  tab.set_frame_rate(5)
-  tab.set_reduced_motion(true)
-  tab.visit(address_of(rings_with_bar(0)))
-  wait(400ms)
+  tab = open_page(address: address_of(rings_with_bar(0)), is_still: true, has_touch: true)
   drag_pin(tab, 6, 30)
   for (width, height) in [(320, 480), (320, 497), (703, 495), (705, 495), (705, 497), (844, 390)] {
     tab.resize(width, height)
@@ -176,7 +169,7 @@ test "whatever interrupts a drag, letting go moves nothing" {
   var own = rings_with_bar(0)
   link = address_of(own)
   tab = open_page()
-  tab.store(:unsent, "rings", "\"{pack(own)}\"")
+  put_save(tab, own)
   interruption = each(Interruption.all)
   if interruption is not :link | :own_tab_saves { tab.visit(link) }
   if interruption == :undo { drag_pin(tab, 6, 30) }
@@ -190,12 +183,12 @@ test "whatever interrupts a drag, letting go moves nothing" {
     :undo => tab.press("ctrl+z")
     :own_tab_saves | :guest_tab_saves => {
       own = rings_with_bar(100)
-      tab.store(:unsent, "rings", "\"{pack(own)}\"")
+      put_save(tab, own)
     }
   }
 
   point_above(tab, 70)
   tab.pointer_up()
   expect moments_under(tab, ".pin") == [6] and tab.is_disabled("Undo")
-  expect tab.stored(:unsent, "rings") == "\"{pack(own)}\""
+  expect has_saved(tab, own)
 }

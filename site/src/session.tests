@@ -1,5 +1,5 @@
 import random
-import test_tabs { BrowserTab, css, open_blank_tab, wait }
+import test_tabs { BrowserTab, css, wait }
 import ./lettering { lines_for }
 import ./packing { pack }
 import ./rings { rings_with_spokes }
@@ -7,8 +7,9 @@ import ./scatter { plain_scatter }
 import ./swatches { shows_tints }
 import ./timeline { moments_under }
 import ./visitor {
-  bar, choose_color, drag_pin, draw_bar, go_to_moment, move_by_field, open_page, open_still,
-  point_to, rings_with_bar, says_unsent, shows_bar, type_words,
+  address_of, bar, begin_bar, card, choose_color, drag_pin, draw_bar, go_to_moment, has_saved,
+  move_by_field, open_page, open_still, put_save, rings_with_bar, says_unsent, shows_bar,
+  submit_words, type_words,
 }
 
 with test_tabs
@@ -154,8 +155,7 @@ fn take_step(tab: BrowserTab, edit model: Model, step: Step) {
       model.write(model.now, [bar(x)], "")
     }
     :type_words(words) => {
-      tab.type("Words to write", words)
-      tab.click("Write")
+      submit_words(tab, words)
       moment = if model.rings.is_taken(model.now) { model.most_scattered() } else { model.now }
       model.write(moment, lines_for(words), words)
     }
@@ -164,7 +164,7 @@ fn take_step(tab: BrowserTab, edit model: Model, step: Step) {
       if model.rings.messages.size < 6 { model.now = model.most_scattered() }
     }
     :erase(place) => if model.rings.moments().get(place) is some(moment) {
-      tab.press_in(css(".shelf li:nth-child({place + 1}) .show"), "enter")
+      tab.press_in(card(place + 1), "enter")
       tab.press_in(css(".erase"), "enter")
       model.now = moment
       var changed = model.rings
@@ -229,19 +229,14 @@ fn take_step(tab: BrowserTab, edit model: Model, step: Step) {
 
 test "after each step of a long visit, the page shows and saves what a plain model has" {
   set_time_limit(180s)
-  tab = open_blank_tab()
-  tab.resize(1000, 700)
-  tab.set_frame_rate(5)
-  tab.set_reduced_motion(true)
-  tab.visit("/")
-  wait(400ms)
+  tab = open_page(is_still: true)
   var model = Model { rings: Rings(), now: 0 }, rng = random.new(each(1, 2)), most_held = 0
   for step in [Step.go_to(60), :draw(0)] + List.filled_by(50, _ => any_step(edit rng)) {
     take_step(tab, edit model, step)
     expect tab.value("Moment in the cycle") == "{model.now + 1}"
     if step is :go_to(_) { continue }
 
-    expect tab.stored(:unsent, "rings") == "\"{pack(model.rings)}\""
+    expect has_saved(tab, model.rings)
     expect tab.count(css(".shelf li")) == model.rings.messages.size
     expect tab.is_disabled("Undo") == model.past.is_empty()
     expect tab.is_disabled("Redo") == model.future.is_empty()
@@ -256,29 +251,29 @@ test "after each step of a long visit to a link, the notice is true and nothing 
   set_time_limit(180s)
   sent = rings_with_bar(0)
   tab = open_still(sent)
-  own = "\"{pack(rings_with_bar(100))}\""
-  tab.store(:unsent, "rings", own)
+  own = rings_with_bar(100)
+  put_save(tab, own)
   var model = Model { rings: sent, now: 5, link: pack(sent) }, rng = random.new(each(1, 2))
   var notice_changes = 0
   for _ in 0..50 {
     was_unsent = model.is_unsent()
     take_step(tab, edit model, if rng.below(5) == 0 { :share } else { any_step(edit rng) })
     expect says_unsent(tab) == model.is_unsent() and tab.address().ends_with(pack(model.rings))
-    expect tab.stored(:unsent, "rings") == own and tab.stored(:local, "rings") is none
+    expect has_saved(tab, own) and tab.stored(:local, "rings") is none
     if was_unsent != model.is_unsent() { notice_changes += 1 }
   }
 
   expect notice_changes >= 10
   tab.press_in("Go to my own", "enter")
-  expect tab.stored(:unsent, "rings") == own and tab.count(css(".pin")) == 1
+  expect has_saved(tab, own) and tab.count(css(".pin")) == 1
 }
 
 test "after each step of a long visit of arranging, the page has what a plain model has" {
   set_time_limit(300s)
   (is_link, start) = (each(false, true), rings_with_spokes([90, 0, 40]))
-  own = "\"{pack(start)}\""
+  own = start
   tab = open_still(start)
-  tab.store(:unsent, "rings", own)
+  put_save(tab, own)
   if not is_link { tab.click("Go to my own") }
   var model = Model { rings: start, now: 0, link: if is_link { pack(start) } else { none } }
   var rng = random.new(if is_link { 3 } else { 4 }), moves = 0
@@ -292,7 +287,7 @@ test "after each step of a long visit of arranging, the page has what a plain mo
     expect tab.is_disabled("Redo") == model.future.is_empty()
     expect says_unsent(tab) == model.is_unsent()
     expect tab.address().ends_with(pack(model.rings)) == is_link
-    expect tab.stored(:unsent, "rings") == if is_link { own } else { "\"{pack(model.rings)}\"" }
+    expect has_saved(tab, if is_link { own } else { model.rings })
     if not model.rings.messages.is_empty() {
       expect moments_under(tab, ".pin") == model.moments_as_written().sorted().map(it => it + 1)
     }
@@ -325,9 +320,9 @@ test "after each step of a long visit of recoloring, the colors and hidden cards
     start.write([90, 0, 40, 126, 20][place], [bar(0)], caption: words)
   }
 
-  (is_link, own) = (each(false, true), "\"{pack(start)}\"")
+  (is_link, own) = (each(false, true), start)
   tab = open_still(start)
-  tab.store(:unsent, "rings", own)
+  put_save(tab, own)
   if not is_link {
     tab.click("Go to my own")
     unseen.clear()
@@ -344,14 +339,14 @@ test "after each step of a long visit of recoloring, the colors and hidden cards
 
     in_order = model.rings.in_order_of_play()
     expect shows_tints(tab, in_order.map(message => message.tint))
-    expect tab.texts(css(".show")).map(card => card == "?")
+    expect tab.texts(css(".show")).map(shown => shown == "?")
       == in_order.map(it => unseen.has(it.caption))
     expect tab.value("Moment in the cycle") == "{model.now + 1}"
     expect tab.is_disabled("Undo") == model.past.is_empty()
     expect tab.is_disabled("Redo") == model.future.is_empty()
     expect says_unsent(tab) == model.is_unsent()
     expect tab.address().ends_with(pack(model.rings)) == is_link
-    expect tab.stored(:unsent, "rings") == if is_link { own } else { "\"{pack(model.rings)}\"" }
+    expect has_saved(tab, if is_link { own } else { model.rings })
   }
 
   expect recolorings >= 15 and unseen.is_empty() != is_link
@@ -365,8 +360,7 @@ test "words that are typed while the rings play go to the suggested moment" {
   tab.click("Play")
   wait(4s)
   expect tab.value("Moment in the cycle") != "30"
-  tab.type("Words to write", "hi")
-  tab.click("Write")
+  submit_words(tab, "hi")
   expect suggestion == ["✦ Most scattered at {tab.value("Moment in the cycle")}"]
 }
 
@@ -384,12 +378,10 @@ test "a line that's begun while the rings play belongs to the nearest moment" {
 
 test "a line that's half drawn when a link is followed isn't written on the link's rings" {
   tab = open_page()
-  point_to(tab, 0, 220)
-  tab.pointer_down()
-  point_to(tab, 0, 340)
+  begin_bar(tab, 0)
   var sent = Rings()
   sent.write(5, [bar(100)])
-  tab.visit("/#rings={pack(sent)}")
+  tab.visit(address_of(sent))
   tab.pointer_up()
   expect tab.count(css(".pin")) == 1 and tab.address().ends_with(pack(sent))
 }

@@ -2,7 +2,8 @@ import test_tabs { BrowserTab, css, wait }
 import ./ink { line_through }
 import ./packing { old_link, unpack }
 import ./visitor {
-  draw_bar, go_to_moment, lies_within, open_page, open_still, shows_bar, type_words,
+  card, draw_bar, go_to_moment, lies_within, open_page, open_still, shows_bar, submit_words,
+  type_words,
 }
 
 with test_tabs
@@ -11,10 +12,7 @@ expect outline([line_through([(1, 2), (3, 4)]), line_through([(5, 6)])]) == "M1 
 expect bounds([line_through([(-50, 200), (30, 300)])]) == "-58 102 96 71"
 
 fn cards(tab: BrowserTab) -> List<Text> {
-  List.filled_by(
-    tab.count(css(".shelf li")),
-    place => tab.name_of(css(".shelf li:nth-child({place + 1}) .show")),
-  )
+  List.filled_by(tab.count(css(".shelf li")), place => tab.name_of(card(place + 1)))
 }
 
 test "the shelf lists messages in order of time, and each card goes to its own" {
@@ -46,10 +44,7 @@ test "words never land on another message" {
 test "full rings refuse a seventh message, however it's begun, until one is erased" {
   set_time_limit(120s)
   tab = open_page()
-  for words in ["1", "2", "3", "4", "5", "6", "7"] {
-    tab.type("Words to write", words)
-    tab.click("Write")
-  }
+  for words in ["1", "2", "3", "4", "5", "6", "7"] { submit_words(tab, words) }
 
   refusal = css(".toast", showing: "The rings hold six messages. Erase one to make room.")
   expect tab.count(refusal) == 1 and tab.value("Words to write") == "7"
@@ -72,7 +67,7 @@ test "full rings refuse a seventh message, however it's begun, until one is eras
 test "in a window of any shape, all six cards are in view, with 36 pixels for each picture" {
   set_time_limit(180s)
   tab = open_still(unpack(old_link) else panic("the link was refused"))
-  for place in 1..=6 { tab.click(css(".shelf li:nth-child({place}) .show")) }
+  for place in 1..=6 { tab.click(card(place)) }
   for width in [320, 383, 385, 559, 561, 703, 705, 844, 959, 961] {
     for height in [300, 390, 495, 497] {
       tab.resize(width, height)

@@ -2,8 +2,8 @@ import test_tabs { BrowserTab, TestColor, css, wait }
 import ./ink { Line, Point, line_through }
 import ./rings { Rings }
 import ./visitor {
-  bar, camera_of, draw_bar, go_to_moment, has_ink, is_seen_within, open_page, open_still, point_to,
-  shows_bar,
+  bar, begin_bar, camera_of, click_at, draw_bar, go_to_moment, has_ink, is_seen_within, open_page,
+  open_still, point_to, shows_bar,
 }
 
 with test_tabs
@@ -62,19 +62,13 @@ test "a message of 10,000 grains is painted as fully as a small one" {
 
 test "ink shows under the pen before it's lifted" {
   tab = open_page()
-  point_to(tab, 0, 220)
-  tab.pointer_down()
-  point_to(tab, 0, 340)
+  begin_bar(tab, 0)
   expect shows_bar(tab, 0)
 }
 
 test "a click on the sky or the globe doesn't stop the rings, and nor does a right click" {
   tab = open_page()
-  for (x, y) in [(400, 300), (0, -200), (0, 0)] {
-    point_to(tab, x, y)
-    tab.pointer_down()
-    tab.pointer_up()
-  }
+  for (x, y) in [(400, 300), (0, -200), (0, 0)] { click_at(tab, x, y) }
 
   point_to(tab, 0, 300)
   tab.right_click(css(".stage"))

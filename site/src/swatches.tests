@@ -1,12 +1,12 @@
-import test_tabs { BrowserTab, TestColor, css, open_blank_tab, role, wait }
+import test_tabs { BrowserTab, TestColor, css, role, wait }
 import ./ink { Line }
 import ./lettering { lines_for }
-import ./packing { pack }
 import ./rings { Rings, rings_with_spokes }
 import ./visitor {
-  address_of, bar, camera_of, choose_color, color_button, draw_bar, is_stopped_at, lies_within,
-  moment_field, open_page, open_still, open_with_the_four, order_of_play, point_to, rings_with_bar,
-  says_unsent, shows_bar, suggests, tab_to, the_four, the_four_as_written, type_words,
+  address_of, bar, begin_bar, camera_of, choose_color, color_button, copied_address, draw_bar,
+  has_saved, is_stopped_at, lies_within, moment_field, open_page, open_still, open_with_the_four,
+  order_of_play, put_save, rings_with_bar, says_unsent, shows_bar, suggests, tab_to, the_four,
+  the_four_as_written, type_words,
 }
 
 with test_tabs
@@ -93,14 +93,14 @@ test "a color comes back after a reload and in a link, and the next message is g
   choose_color(tab, :rose)
   var saved = Rings()
   saved.write(0, lines_for(love), caption: "I ♥ YOU", tint: :rose)
-  expect tab.stored(:unsent, "rings") == "\"{pack(saved)}\""
+  expect has_saved(tab, saved)
 
   tab.set_reduced_motion(true)
   tab.reload()
   wait(400ms)
   expect shows_love_in(tab, :rose)
   tab.click("Share")
-  tab.visit("/#{tab.copied()?.cut('#').1 else ""}")
+  tab.visit(copied_address(tab))
   expect shows_love_in(tab, :rose)
   tab.press_in("Go to my own", "enter")
   type_words(tab, "SAM")
@@ -131,9 +131,7 @@ test "a drawing is named for its new color, and more ink has it under the pen an
   draw_bar(tab, -100)
   choose_color(tab, :ember)
   expect tab.name_of(css(".show")) == "Show the ember drawing"
-  point_to(tab, 100, 220)
-  tab.pointer_down()
-  point_to(tab, 100, 340)
+  begin_bar(tab, 100)
   expect is_painted_in(tab, [bar(100)], :ember)
   tab.pointer_up()
   expect is_painted_in(tab, [bar(-100), bar(100)], :ember) and shows_tints(tab, [:ember])
@@ -161,12 +159,12 @@ test "each swatch has its name, the present one is ticked, and one that's in use
 
 test "a color on a link's rings is a reply, and gives away no hidden message" {
   tab = open_still(rings_with_spokes([20, 60, 100]))
-  own = "\"{pack(rings_with_bar(100))}\""
-  tab.store(:unsent, "rings", own)
+  own = rings_with_bar(100)
+  put_save(tab, own)
   for tint in [Tint.mint, :gold] {
     choose_color(tab, tint)
     expect shows_tints(tab, [tint, :ice, :rose]) and tab.texts(css(".show")) == ["", "?", "?"]
-    expect says_unsent(tab) == (tint == :mint) and tab.stored(:unsent, "rings") == own
+    expect says_unsent(tab) == (tint == :mint) and has_saved(tab, own)
   }
 }
 
@@ -214,15 +212,15 @@ test "a hidden message that's recolored on the way to it is shown when it gather
 test "a menu that's opened on a link's rings doesn't follow the visitor Back to their own" {
   tab = open_page()
   tab.set_reduced_motion(true)
-  own = "\"{pack(rings_with_bar(0))}\""
-  tab.store(:unsent, "rings", own)
+  own = rings_with_bar(0)
+  put_save(tab, own)
   tab.visit(address_of(rings_with_bar(0)))
   tab.press_in(color_button, "enter")
   tab.press("end")
   expect tab.is_focused("ember")
   tab.back()
   tab.press("enter")
-  expect shows_tints(tab, [:gold]) and tab.stored(:unsent, "rings") == own
+  expect shows_tints(tab, [:gold]) and has_saved(tab, own)
 }
 
 test "another tab's save closes the menu, and that tab's color shows here" {
@@ -267,9 +265,7 @@ test "a moment that's been typed is taken as the menu opens, and the color goes 
 
 test "a color that's chosen in the middle of a line keeps the line, as a step of its own" {
   tab = open_still(rings_with_bar(0))
-  point_to(tab, 100, 220)
-  tab.pointer_down()
-  point_to(tab, 100, 340)
+  begin_bar(tab, 100)
   tab.press_in(color_button, "enter")
   for key in ["end", "enter"] { tab.press(key) }
   tab.pointer_up()
@@ -282,12 +278,7 @@ test "a color that's chosen in the middle of a line keeps the line, as a step of
 test "on a phone, a finger chooses each color, nothing moves, and there's room to type" {
   set_time_limit(120s)
   (width, height, picture_height) = each((320, 480, 290.2), (844, 390, 241.7))
-  tab = open_blank_tab()
-  tab.add_touch_screen()
-  tab.resize(width, height)
-  tab.set_frame_rate(5)
-  tab.visit("/")
-  wait(400ms)
+  tab = open_page(size: (width, height), has_touch: true)
   picture = tab.bounding_box(css(".stage"))
   expect picture.width == F64(width) and picture.height >= picture_height
   fixed = css(".stage, .timeline, .words input")

@@ -1,7 +1,7 @@
 import test_tabs { css, wait }
 import ./visitor {
-  address_of, draw_bar, go_to_moment, lines_on_card, open_page, open_with_hi_and_sam, order_of_play,
-  point_to, rings_with_bar, shows_bar,
+  address_of, click_at, draw_bar, go_to_moment, lines_on_card, open_page, open_with_hi_and_sam,
+  order_of_play, point_to, rings_with_bar, shows_bar,
 }
 
 with test_tabs
@@ -54,12 +54,9 @@ test "undo can't take back what another tab has written" {
 
 test "Undo goes back 200 steps, and no further" {
   set_time_limit(600s)
-  tab = open_page()
-  tab.resize(1280, 800)
+  tab = open_page(size: (1280, 800))
   tab.click("New message")
-  point_to(tab, -100, 300)
-  tab.pointer_down()
-  tab.pointer_up()
+  click_at(tab, -100, 300)
 
   // Double clicks take half as long.
   for x in 0..100 {

@@ -5,26 +5,50 @@ import ./ink { Line, line_through }
 import ./packing { pack }
 import ./rings { Rings, Tint }
 
-// Every frame has to be painted, so a test has few of them.
-pub fn open_page(address: Str = "/", browser: Str = "tab") -> BrowserTab {
+// Every frame has to be painted, so a test has few of them. `is_still` is for somebody who prefers
+// less motion, and `has_touch` gives the larger buttons of a touch screen.
+pub fn open_page(
+  address: Str = "/",
+  browser: Str = "tab",
+  size: (Int, Int) = (1000, 700),
+  is_still: Bool = false,
+  has_touch: Bool = false,
+) -> BrowserTab {
   tab = open_blank_tab(browser: browser)
-  tab.resize(1000, 700)
+  if has_touch { tab.add_touch_screen() }
+  if is_still { tab.set_reduced_motion(true) }
+  tab.resize(size.0, size.1)
   tab.set_frame_rate(5)
   tab.visit(address)
   wait(400ms)
   tab
 }
 
-// Opens a link for somebody who prefers less motion, so the rings stand at their first message.
+// Opens a link whose rings stand still at their first message.
 pub fn open_still(rings: Rings) -> BrowserTab {
-  tab = open_blank_tab()
-  tab.resize(1000, 700)
-  tab.set_frame_rate(5)
-  tab.set_reduced_motion(true)
-  tab.visit("/#rings={pack(rings)}")
-  wait(400ms)
-  tab
+  open_page(address: address_of(rings), is_still: true)
 }
+
+pub fn address_of(rings: Rings) -> Text { "/#rings={pack(rings)}" }
+
+pub fn copied_address(tab: BrowserTab) -> Text {
+  link = tab.copied() else panic("nothing was copied")
+  "/#{link.cut('#').1 else ""}"
+}
+
+// What the browser's storage holds for packed rings.
+pub fn save_text(packed: Str) -> Text { "\"{packed}\"" }
+
+// The page hears of this as it would of another tab's save.
+pub fn put_save(tab: BrowserTab, rings: Rings) {
+  tab.store(:unsent, "rings", save_text(pack(rings)))
+}
+
+pub fn has_saved(tab: BrowserTab, rings: Rings) -> Bool {
+  tab.stored(:unsent, "rings") == save_text(pack(rings))
+}
+
+pub fn has_no_save(tab: BrowserTab) -> Bool { tab.stored(:unsent, "rings") is none }
 
 pub fn camera_of(tab: BrowserTab) -> Camera {
   stage = tab.bounding_box(css(".stage"))
@@ -36,11 +60,22 @@ pub fn point_to(tab: BrowserTab, x: Int, y: Int) {
   tab.point_at(css(".stage"), screen_x, screen_y)
 }
 
-// Draws straight toward the viewer, from 220 lanes in front of the planet's center to 340.
-pub fn draw_bar(tab: BrowserTab, x: Int) {
+pub fn click_at(tab: BrowserTab, x: Int, y: Int) {
+  point_to(tab, x, y)
+  tab.pointer_down()
+  tab.pointer_up()
+}
+
+// Draws straight toward the viewer, from 220 lanes in front of the planet's center to 340, and
+// leaves the pen down.
+pub fn begin_bar(tab: BrowserTab, x: Int) {
   point_to(tab, x, 220)
   tab.pointer_down()
   point_to(tab, x, 340)
+}
+
+pub fn draw_bar(tab: BrowserTab, x: Int) {
+  begin_bar(tab, x)
   tab.pointer_up()
 }
 
@@ -72,10 +107,14 @@ pub fn is_seen_within(seconds: Int, condition: fn() -> Bool) -> Bool {
   false
 }
 
-// It waits for the rings to reach the words' moment.
-pub fn type_words(tab: BrowserTab, words: Str) {
+pub fn submit_words(tab: BrowserTab, words: Str) {
   tab.type("Words to write", words)
   tab.click("Write")
+}
+
+// It waits for the rings to reach the words' moment.
+pub fn type_words(tab: BrowserTab, words: Str) {
+  submit_words(tab, words)
   wait(3s)
 }
 
@@ -104,12 +143,9 @@ pub fn rings_with_bar(x: Int) -> Rings {
   rings
 }
 
-pub fn address_of(rings: Rings) -> Text { "/#rings={pack(rings)}" }
-
 // Types HI on a new page of 1280 by 800, where it lies at 1.
 pub fn open_with_hi() -> BrowserTab {
-  tab = open_page()
-  tab.resize(1280, 800)
+  tab = open_page(size: (1280, 800))
   type_words(tab, "HI")
   tab
 }
@@ -133,10 +169,7 @@ pub fn lines_on_card(tab: BrowserTab) -> List<Text> {
 // Types WILL, YOU, MARRY and ME? on a new page, and is left paused on ME?.
 pub fn open_with_the_four() -> BrowserTab {
   tab = open_page()
-  for words in ["WILL", "YOU", "MARRY", "ME?"] {
-    tab.type("Words to write", words)
-    tab.click("Write")
-  }
+  for words in ["WILL", "YOU", "MARRY", "ME?"] { submit_words(tab, words) }
 
   expect order_of_play(tab) == the_four and suggests(tab, 55)
   tab
@@ -146,12 +179,15 @@ pub const the_four = "“WILL” 1, “YOU” 17, “ME?” 37, “MARRY” 90"
 
 pub const the_four_as_written = "“WILL” 1, “YOU” 17, “MARRY” 37, “ME?” 90"
 
+// The card at a place on the shelf, counting from 1.
+pub fn card(place: Int) -> Text { css(".shelf li:nth-child({place}) .show") }
+
 // What each card is called, and the moment that it gives.
 pub fn order_of_play(tab: BrowserTab) -> Text {
   List
     .filled_by(tab.count(css(".shelf li")), place => {
-      card = css(".shelf li:nth-child({place + 1}) .show")
-      "{tab.name_of(card)} {tab.attribute(card, "data-tip") else ""}"
+      shown = card(place + 1)
+      "{tab.name_of(shown)} {tab.attribute(shown, "data-tip") else ""}"
     })
     .join(", ")
     .replace("Show ", "")
