@@ -1,8 +1,8 @@
 import test_tabs { css, wait }
 import ./packing { old_link, unpack }
+import ./screen { is_seen_within, is_stopped_at, order_of_play, shows_bar, shows_greeting }
 import ./visitor {
-  draw_bar, go_to_moment, is_seen_within, is_stopped_at, open_page, open_still, order_of_play,
-  rings_with_bar, shows_bar, shows_greeting, submit_words, type_words,
+  draw_bar, go_to_moment, open_page, open_still, rings_with_bar, submit_words, type_words,
 }
 
 with test_tabs

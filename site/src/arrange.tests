@@ -1,12 +1,13 @@
 import test_tabs { css, role, wait }
-import ./clock { next_rest }
 import ./packing { old_proposal }
 import ./rings { rings_with_spokes }
+import ./screen {
+  card, is_stopped_at, lines_on_card, next_rest, order_of_play, says_unsent, shows_bar, suggests,
+}
 import ./visitor {
-  address_of, card, click_at, drag_pin, draw_bar, go_to_moment, has_no_save, has_saved,
-  is_stopped_at, lies_within, lines_on_card, moment_field, move_by_field, open_page, open_still,
-  open_with_hi, open_with_the_four, order_of_play, point_to, put_save, rings_with_bar, says_unsent,
-  shows_bar, suggests, tab_to, the_four, the_four_as_written, type_words,
+  address_of, click_at, drag_pin, draw_bar, go_to_moment, has_no_save, has_saved, lies_within,
+  moment_field, move_by_field, open_page, open_still, open_with_hi, open_with_the_four, point_to,
+  put_save, rings_with_bar, tab_to, the_four, the_four_as_written, type_words,
 }
 
 with test_tabs

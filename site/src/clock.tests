@@ -1,7 +1,8 @@
-import test_tabs { BrowserTab, css, wait }
+import test_tabs { css }
 import ./orbit { Moment }
 import ./rings { Rings }
-import ./visitor { address_of, bar, open_page, open_still, shows_bar }
+import ./screen { next_rest, shows_bar }
+import ./visitor { address_of, bar, open_page, open_still }
 
 with test_tabs
 
@@ -14,33 +15,13 @@ fn six_bars() -> Rings {
   rings
 }
 
-fn clear_bars(tab: BrowserTab) -> List<Int> { bars.map(it => it.1).filter(x => shows_bar(tab, x)) }
-
-// Waits until the playhead stands still, and gives the moment on show and the bars that are clear.
-// Then it waits until the playhead moves on, which has to be about 1.8 seconds after it stopped.
-pub fn next_rest(tab: BrowserTab) -> (Text, List<Int>) {
-  expect frames_until(tab, is_moving: false) < 125
-  seen = (tab.value("Moment in the cycle"), clear_bars(tab))
-  expect 8 <= frames_until(tab, is_moving: true) <= 10
-  seen
-}
-
-// Counts the frames until one of them does or doesn't move the playhead, and gives up at 125.
-fn frames_until(tab: BrowserTab, is_moving: Bool = true) -> Int {
-  for frames in 1..125 {
-    before = tab.attribute(css(".playhead"), "style")
-    wait(200ms)
-    if (tab.attribute(css(".playhead"), "style") != before) == is_moving { return frames }
-  }
-
-  125
-}
+const bar_places: List<Int> = bars.map(it => it.1)
 
 test "playing rests on each of six messages in turn, and only that one is clear" {
   set_time_limit(180s)
   tab = open_page(address: address_of(six_bars()))
   for turn, (moment, x) in bars + [bars[0]] {
-    expect next_rest(tab) == ("{moment + 1}", [x])
+    expect next_rest(tab, bars: bar_places) == ("{moment + 1}", [x])
 
     // The link's cards are revealed one at a time.
     expect tab.count(css(".show path")) == min(turn + 1, 6)
@@ -54,13 +35,13 @@ test "a link plays its first message first, even if its last is just before that
   rings.write(each(125, 126), [bar(90)])
   tab = open_page(address: address_of(rings))
   expect tab.texts(css(".show")) == ["?", "?"]
-  expect next_rest(tab) == ("1", [-150])
+  expect next_rest(tab, bars: bar_places) == ("1", [-150])
 }
 
 test "somebody who prefers less motion jumps straight to each message" {
   tab = open_still(six_bars())
   for (moment, x) in bars.reversed() {
     tab.type("Moment in the cycle", "{moment + 1}")
-    expect clear_bars(tab) == [x]
+    expect bar_places.filter(place => shows_bar(tab, place)) == [x]
   }
 }

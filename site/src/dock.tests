@@ -1,5 +1,6 @@
 import test_tabs { BrowserTab, css, role, wait }
-import ./visitor { draw_bar, has_ink, open_page, shows_bar, type_words }
+import ./screen { has_ink, shows_bar }
+import ./visitor { draw_bar, open_page, type_words }
 
 with test_tabs
 

@@ -1,9 +1,9 @@
 import test_tabs { BrowserTab, css, role, wait }
 import ./rings { rings_with_spokes }
+import ./screen { camera_of, is_stopped_at, lines_on_card, order_of_play }
 import ./visitor {
-  across_to, address_of, bar, camera_of, hi_and_sam, is_stopped_at, lines_on_card, moment_field,
-  move_by_field, open_page, open_still, open_with_hi_and_sam, order_of_play, point_to, put_save,
-  rings_with_bar,
+  across_to, address_of, bar, hi_and_sam, moment_field, move_by_field, open_page, open_still,
+  open_with_hi_and_sam, point_to, put_save, rings_with_bar,
 }
 
 with test_tabs

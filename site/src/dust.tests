@@ -2,7 +2,8 @@ import test_tabs { BrowserTab, css }
 import ./lettering { lines_for }
 import ./orbit { cycle }
 import ./rings { Rings }
-import ./visitor { camera_of, move_by_field, open_still, point_to }
+import ./screen { camera_of }
+import ./visitor { move_by_field, open_still, point_to }
 
 test "no message's light jumps as the rings turn, however close its neighbors are" {
   stops: List<Moment> = [0, 1, 3, 64, 126]

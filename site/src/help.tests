@@ -1,5 +1,6 @@
 import test_tabs { css, role, wait }
-import ./visitor { begin_bar, draw_bar, has_ink, open_page, point_to, shows_bar }
+import ./screen { has_ink, shows_bar }
+import ./visitor { begin_bar, draw_bar, open_page, point_to }
 
 with test_tabs
 

@@ -1,8 +1,8 @@
 // Where the columns differ. What ends each thing is tested beside the thing itself.
 import test_tabs { BrowserTab, css, role }
+import ./screen { lines_on_card, order_of_play }
 import ./visitor {
-  address_of, carry_pin, color_button, lines_on_card, moment_field, open_still, order_of_play,
-  point_to, put_save, rings_with_bar,
+  address_of, carry_pin, color_button, moment_field, open_still, point_to, put_save, rings_with_bar,
 }
 
 with test_tabs

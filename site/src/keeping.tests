@@ -1,9 +1,9 @@
 import test_tabs { BrowserTab, TabStorageArea, css, wait }
 import ./packing { forged_spokes, old_link }
 import ./rings { rings_with_spokes }
+import ./screen { card, is_seen_within, order_of_play, shows_bar, shows_greeting }
 import ./visitor {
-  card, copied_address, draw_bar, go_to_moment, is_seen_within, open_page, open_still, open_with_hi,
-  order_of_play, save_text, shows_bar, shows_greeting,
+  copied_address, draw_bar, go_to_moment, open_page, open_still, open_with_hi, save_text,
 }
 
 with test_tabs

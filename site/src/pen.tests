@@ -1,8 +1,9 @@
 import test_tabs { BrowserTab, css, wait }
 import ./rings { Rings }
+import ./screen { camera_of, has_ink, lines_on_card, shows_bar }
 import ./visitor {
-  address_of, bar, begin_bar, camera_of, go_to_moment, has_ink, has_saved, lines_on_card, open_page,
-  open_still, open_with_hi, point_to, put_save, rings_with_bar, shows_bar, type_words,
+  address_of, bar, begin_bar, go_to_moment, has_saved, open_page, open_still, open_with_hi,
+  point_to, put_save, rings_with_bar, type_words,
 }
 
 with test_tabs

@@ -1,12 +1,13 @@
 import test_tabs { BrowserTab, css, wait }
 import ./lettering { lines_for }
 import ./rings { rings_with_spokes }
-import ./timeline { click_bar, moments_under }
+import ./screen {
+  card, has_ink, is_stopped_at, moments_under, order_of_play, rgb, says_unsent, suggests,
+}
 import ./visitor {
-  across_to, address_of, card, carry_pin, copied_address, drag_pin, has_ink, has_no_save, has_saved,
-  hi_and_sam, is_stopped_at, lies_within, open_page, open_still, open_with_hi, open_with_hi_and_sam,
-  open_with_the_four, order_of_play, point_above, put_save, rings_with_bar, says_unsent, suggests,
-  the_four_as_written,
+  across_to, address_of, carry_pin, click_bar, copied_address, drag_pin, has_no_save, has_saved,
+  hi_and_sam, lies_within, open_page, open_still, open_with_hi, open_with_hi_and_sam,
+  open_with_the_four, point_above, put_save, rings_with_bar, the_four_as_written,
 }
 
 with test_tabs

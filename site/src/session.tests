@@ -4,12 +4,10 @@ import ./lettering { lines_for }
 import ./packing { pack }
 import ./rings { rings_with_spokes }
 import ./scatter { plain_scatter }
-import ./swatches { shows_tints }
-import ./timeline { moments_under }
+import ./screen { card, moments_under, says_unsent, shows_bar, shows_tints }
 import ./visitor {
-  address_of, bar, begin_bar, card, choose_color, drag_pin, draw_bar, go_to_moment, has_saved,
-  move_by_field, open_page, open_still, put_save, rings_with_bar, says_unsent, shows_bar,
-  submit_words, type_words,
+  address_of, bar, begin_bar, choose_color, drag_pin, draw_bar, go_to_moment, has_saved,
+  move_by_field, open_page, open_still, put_save, rings_with_bar, submit_words, type_words,
 }
 
 with test_tabs

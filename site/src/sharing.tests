@@ -1,8 +1,8 @@
 import test_tabs { BrowserTab, css, role, wait }
 import ./packing { forged_spokes, old_link, unpack }
+import ./screen { is_seen_within, says_unsent, shows_bar, unsent_notice }
 import ./visitor {
-  address_of, draw_bar, is_seen_within, lies_within, open_page, open_still, rings_with_bar,
-  says_unsent, shows_bar, type_words, unsent_notice,
+  address_of, draw_bar, lies_within, open_page, open_still, rings_with_bar, type_words,
 }
 
 with test_tabs

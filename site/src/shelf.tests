@@ -1,9 +1,9 @@
 import test_tabs { BrowserTab, css, wait }
 import ./ink { line_through }
 import ./packing { old_link, unpack }
+import ./screen { card, shows_bar }
 import ./visitor {
-  card, draw_bar, go_to_moment, lies_within, open_page, open_still, shows_bar, submit_words,
-  type_words,
+  draw_bar, go_to_moment, lies_within, open_page, open_still, submit_words, type_words,
 }
 
 with test_tabs

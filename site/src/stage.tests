@@ -1,9 +1,9 @@
 import test_tabs { BrowserTab, TestColor, css, wait }
 import ./ink { Line, Point, line_through }
 import ./rings { Rings }
+import ./screen { camera_of, has_ink, is_seen_within, shows_bar }
 import ./visitor {
-  bar, begin_bar, camera_of, click_at, draw_bar, go_to_moment, has_ink, is_seen_within, open_page,
-  open_still, point_to, shows_bar,
+  bar, begin_bar, click_at, draw_bar, go_to_moment, open_page, open_still, point_to,
 }
 
 with test_tabs

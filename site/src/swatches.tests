@@ -2,36 +2,16 @@ import test_tabs { BrowserTab, TestColor, css, role, wait }
 import ./ink { Line }
 import ./lettering { lines_for }
 import ./rings { Rings, rings_with_spokes }
+import ./screen {
+  camera_of, is_stopped_at, order_of_play, rgb, says_unsent, shows_bar, shows_tints, suggests,
+}
 import ./visitor {
-  address_of, bar, begin_bar, camera_of, choose_color, color_button, copied_address, draw_bar,
-  has_saved, is_stopped_at, lies_within, moment_field, open_page, open_still, open_with_the_four,
-  order_of_play, put_save, rings_with_bar, says_unsent, shows_bar, suggests, tab_to, the_four,
-  the_four_as_written, type_words,
+  address_of, bar, begin_bar, choose_color, color_button, copied_address, draw_bar, has_saved,
+  lies_within, moment_field, open_page, open_still, open_with_the_four, put_save, rings_with_bar,
+  tab_to, the_four, the_four_as_written, type_words,
 }
 
 with test_tabs
-
-table rgb(tint: Tint) -> (Int, Int, Int) {
-  :gold  => (255, 212, 137)
-  :ice   => (143, 220, 255)
-  :rose  => (255, 159, 189)
-  :mint  => (154, 242, 192)
-  :lilac => (198, 169, 255)
-  :ember => (255, 154, 102)
-}
-
-// Whether the cards and the pins have just these colors, from left to right.
-pub fn shows_tints(tab: BrowserTab, tints: [Tint]) -> Bool {
-  for place, tint in tints {
-    (red, green, blue) = rgb(tint)
-    for part in [".shelf li:nth-child({place + 1})", ":nth-child({place + 1} of .pin)"] {
-      style = tab.attribute(css(part), "style") else ""
-      if not style.contains("color: rgb({red}, {green}, {blue});") { return false }
-    }
-  }
-
-  tab.count(css(".shelf li")) == tints.size and tab.count(css(".pin")) == tints.size
-}
 
 // The canvas across both ends of each line.
 fn pixels_at(tab: BrowserTab, lines: [Line]) -> List<TestColor> {

@@ -4,9 +4,9 @@ import ./lettering { lines_for }
 import ./packing { old_link, unpack }
 import ./rings { Rings }
 import ./scatter { plain_scatter }
+import ./screen { is_seen_within, moments_under, shows_bar, shows_greeting }
 import ./visitor {
-  draw_bar, go_to_moment, is_seen_within, lies_within, open_page, open_still, shows_bar,
-  shows_greeting, type_words,
+  click_bar, draw_bar, go_to_moment, lies_within, open_page, open_still, type_words,
 }
 
 with test_tabs
@@ -21,13 +21,6 @@ fn page_with_two_bars() -> BrowserTab {
   go_to_moment(tab, 70)
   draw_bar(tab, 100)
   tab
-}
-
-// The moment whose bar an element is drawn over, counting from 1.
-pub fn moments_under(tab: BrowserTab, selector: Str) -> List<Int> {
-  strip = tab.bounding_box(css(".bars"))
-  tab.bounding_boxes(css(selector))
-    .map(box => ((box.x + box.width / 2.0 - strip.x) / strip.width * 127.0).ceil().to_int_clamped())
 }
 
 test "the timeline marks each message, and the free moment where they're most scattered" {
@@ -87,13 +80,6 @@ test "a click on a bar goes to that bar's moment" {
     click_bar(tab, moment)
     expect tab.texts(css(".now")) == ["Moment {moment} of 127"] and tab.is_visible("Play")
   }
-}
-
-pub fn click_bar(tab: BrowserTab, moment: Int) {
-  strip = tab.bounding_box(css(".timeline"))
-  tab.point_at(css(".timeline"), strip.width * (F64(moment) - 0.5) / 127.0, 25.0)
-  tab.pointer_down()
-  tab.pointer_up()
 }
 
 test "a click on the bar of the message that's on show holds it there" {

@@ -1,7 +1,8 @@
 import test_tabs { css, wait }
+import ./screen { lines_on_card, order_of_play, shows_bar }
 import ./visitor {
-  address_of, click_at, draw_bar, go_to_moment, lines_on_card, open_page, open_with_hi_and_sam,
-  order_of_play, point_to, rings_with_bar, shows_bar,
+  address_of, click_at, draw_bar, go_to_moment, open_page, open_with_hi_and_sam, point_to,
+  rings_with_bar,
 }
 
 with test_tabs

@@ -1,9 +1,10 @@
-// Helpers for the page tests, which work in the rings' own coordinates.
+// Helpers for the page tests, which open the page and act on it. They work in the rings' own
+// coordinates.
 import test_tabs { BoundingBox, BrowserTab, css, open_blank_tab, wait }
-import ./camera { Camera }
 import ./ink { Line, line_through }
 import ./packing { pack }
 import ./rings { Rings, Tint }
+import ./screen { camera_of, order_of_play, suggests }
 
 // Every frame has to be painted, so a test has few of them. `is_still` is for somebody who prefers
 // less motion, and `has_touch` gives the larger buttons of a touch screen.
@@ -50,11 +51,6 @@ pub fn has_saved(tab: BrowserTab, rings: Rings) -> Bool {
 
 pub fn has_no_save(tab: BrowserTab) -> Bool { tab.stored(:unsent, "rings") is none }
 
-pub fn camera_of(tab: BrowserTab) -> Camera {
-  stage = tab.bounding_box(css(".stage"))
-  Camera.fitting(stage.width.round(), stage.height.round())
-}
-
 pub fn point_to(tab: BrowserTab, x: Int, y: Int) {
   (screen_x, screen_y) = camera_of(tab).to_screen(F64(x), F64(y))
   tab.point_at(css(".stage"), screen_x, screen_y)
@@ -82,31 +78,6 @@ pub fn draw_bar(tab: BrowserTab, x: Int) {
 // The line that `draw_bar` makes, which has 208 grains.
 pub fn bar(x: Int) -> Line { line_through([(x, 220), (x, 340)]) }
 
-// Whether a bright line of ink passes through a place, where scattered dust would be faint.
-pub fn has_ink(tab: BrowserTab, x: F64, y: F64) -> Bool {
-  (screen_x, screen_y) = camera_of(tab).to_screen(x, y)
-  var opacity = 0
-  for (dx, dy) in [(0.0, 0.0), (-1.0, -1.0), (1.0, -1.0), (-1.0, 1.0), (1.0, 1.0)] {
-    opacity += tab.color_at(css("#dust"), screen_x + dx, screen_y + dy).a
-  }
-
-  opacity > 300
-}
-
-pub fn shows_bar(tab: BrowserTab, x: Int) -> Bool {
-  [230.0, 280.0, 330.0].all(y => has_ink(tab, F64(x), y))
-}
-
-// A message is clear for under two seconds, which `becomes_true` can step over.
-pub fn is_seen_within(seconds: Int, condition: fn() -> Bool) -> Bool {
-  for _ in 0..2 * seconds {
-    wait(500ms)
-    if condition() { return true }
-  }
-
-  false
-}
-
 pub fn submit_words(tab: BrowserTab, words: Str) {
   tab.type("Words to write", words)
   tab.click("Write")
@@ -118,11 +89,6 @@ pub fn type_words(tab: BrowserTab, words: Str) {
   wait(3s)
 }
 
-// "HELLO, EARTH" has the stem of an H at each end.
-pub fn shows_greeting(tab: BrowserTab) -> Bool {
-  [-260.0, 260.0].all(x => has_ink(tab, x, 190.0) and has_ink(tab, x, 225.0))
-}
-
 pub fn go_to_moment(tab: BrowserTab, moment: Int) {
   tab.type("Moment in the cycle", "{moment}")
   wait(3s)
@@ -131,10 +97,6 @@ pub fn go_to_moment(tab: BrowserTab, moment: Int) {
 pub fn lies_within(box: BoundingBox, width: Int, height: Int) -> Bool {
   0.0 <= box.x <= F64(width) - box.width and 0.0 <= box.y <= F64(height) - box.height
 }
-
-pub const unsent_notice = "Not saved or sent. Share to keep it."
-
-pub fn says_unsent(tab: BrowserTab) -> Bool { tab.is_visible(unsent_notice) }
 
 // Rings that have one bar, at moment 6.
 pub fn rings_with_bar(x: Int) -> Rings {
@@ -160,12 +122,6 @@ pub fn open_with_hi_and_sam() -> BrowserTab {
 
 pub const hi_and_sam = "“HI” 1, “SAM” 89"
 
-// The lines that the first card shows, each as the SVG path after its "M".
-pub fn lines_on_card(tab: BrowserTab) -> List<Text> {
-  path = tab.attribute(css(".shelf li:first-child path"), "d") else ""
-  path.split('M').list()[1..].map(line => Text(line))
-}
-
 // Types WILL, YOU, MARRY and ME? on a new page, and is left paused on ME?.
 pub fn open_with_the_four() -> BrowserTab {
   tab = open_page()
@@ -178,34 +134,6 @@ pub fn open_with_the_four() -> BrowserTab {
 pub const the_four = "“WILL” 1, “YOU” 17, “ME?” 37, “MARRY” 90"
 
 pub const the_four_as_written = "“WILL” 1, “YOU” 17, “MARRY” 37, “ME?” 90"
-
-// The card at a place on the shelf, counting from 1.
-pub fn card(place: Int) -> Text { css(".shelf li:nth-child({place}) .show") }
-
-// What each card is called, and the moment that it gives.
-pub fn order_of_play(tab: BrowserTab) -> Text {
-  List
-    .filled_by(tab.count(css(".shelf li")), place => {
-      shown = card(place + 1)
-      "{tab.name_of(shown)} {tab.attribute(shown, "data-tip") else ""}"
-    })
-    .join(", ")
-    .replace("Show ", "")
-    .replace("Gathers at moment ", "")
-}
-
-pub fn suggests(tab: BrowserTab, moment: Int) -> Bool {
-  tab.texts(css(".best")) == ["✦ Most scattered at {moment}"]
-}
-
-// The playhead has to be there already, and not on its way.
-pub fn is_stopped_at(tab: BrowserTab, moment: Int) -> Bool {
-  (strip, head) = (tab.bounding_box(css(".bars")), tab.bounding_box(css(".playhead")))
-  along = (head.x + head.width / 2.0 - strip.x) / strip.width * 127.0
-  tab.is_visible("Play")
-    and tab.value("Moment in the cycle") == "{moment}"
-    and (along + 0.5 - F64(moment)).abs() < 0.1
-}
 
 pub const moment_field = "Moment of this message"
 
@@ -237,6 +165,12 @@ pub fn point_above(tab: BrowserTab, moment: Int) {
 
 pub fn across_to(tab: BrowserTab, moment: Int) -> F64 {
   tab.bounding_box(css(".timeline")).width * (F64(moment) - 0.5) / 127.0
+}
+
+pub fn click_bar(tab: BrowserTab, moment: Int) {
+  tab.point_at(css(".timeline"), across_to(tab, moment), 25.0)
+  tab.pointer_down()
+  tab.pointer_up()
 }
 
 // It sets off upward, so that even the shortest way counts as a drag, and it doesn't let go.
