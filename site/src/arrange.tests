@@ -1,20 +1,16 @@
 import test_tabs { css, role, wait }
 import ./packing { old_proposal }
 import ./rings { rings_with_spokes }
-import ./screen {
-  card, is_stopped_at, lines_on_card, next_rest, order_of_play, says_unsent, shows_bar, suggests,
-}
+import ./screen { card, is_stopped_at, next_rest, order_of_play, says_unsent, suggests }
 import ./visitor {
-  address_of, click_at, drag_pin, draw_bar, go_to_moment, has_no_save, has_saved, lies_within,
-  moment_field, move_by_field, open_page, open_still, open_with_hi, open_with_the_four, point_to,
-  put_save, rings_with_bar, tab_to, the_four, the_four_as_written, type_words,
+  draw_bar, go_to_moment, has_no_save, has_saved, lies_within, moment_field, move_by_field,
+  open_page, open_still, open_with_the_four, put_save, rings_with_bar, tab_to, the_four,
+  the_four_as_written, type_words,
 }
 
 with test_tabs
 
-const reason = "A moment is a whole number from 1 to 127."
-
-test "a keyboard moves the same message again and again, and the field refuses what's no moment" {
+test "a keyboard moves the same message again and again" {
   set_time_limit(120s)
   tab = open_with_the_four()
   tab_to(tab, "Show “MARRY”")
@@ -25,12 +21,6 @@ test "a keyboard moves the same message again and again, and the field refuses w
   tab.press("enter")
   moved = "“WILL” 1, “MARRY” 17, “YOU” 37, “ME?” 90"
   expect order_of_play(tab) == moved and suggests(tab, 109) and is_stopped_at(tab, 17)
-
-  tab_to(tab, moment_field)
-  for typed in ["0", "128", "2.5", "soon", "", "17"] {
-    move_by_field(tab, typed)
-    expect tab.texts(role(:alert)).has(reason) == (typed != "17") and order_of_play(tab) == moved
-  }
 
   tab_to(tab, role(:button, "Undo"))
   tab.press("enter")
@@ -48,55 +38,6 @@ test "the buttons stop at the ends, where another press does nothing" {
   expect tab.is_focused("Earlier")
   tab.press("space")
   expect order_of_play(tab) == "the gold drawing 1, the hidden ice blue message 127"
-}
-
-test "the field moves or trades, on Enter or when it's left, and the move is saved" {
-  tab = open_page()
-  draw_bar(tab, -100)
-  move_by_field(tab, "127")
-  expect is_stopped_at(tab, 127) and shows_bar(tab, -100) and tab.is_focused(moment_field)
-  go_to_moment(tab, 40)
-  draw_bar(tab, 100)
-  tab.type(moment_field, "127")
-  tab.press("tab")
-  expect is_stopped_at(tab, 127) and shows_bar(tab, 100) and not shows_bar(tab, -100)
-  tab.reload()
-  expect order_of_play(tab) == "the gold drawing 40, the ice blue drawing 127"
-}
-
-test "what's typed for a message is dropped by Escape, by another message, or once it's refused" {
-  tab = open_still(rings_with_spokes([20, 60]))
-  tab.resize(320, 480)
-  tab.type(moment_field, "5")
-  tab.press("escape")
-  expect tab.value(moment_field) == "21"
-  move_by_field(tab, "soon")
-  tab.click("Show the hidden ice blue message")
-  expect tab.value(moment_field) == "61" and not tab.is_visible(reason)
-  move_by_field(tab, "soon")
-  expect tab.is_visible(reason)
-  wait(6s)
-  expect tab.value(moment_field) == "61" and not tab.is_visible(reason) and tab.is_disabled("Undo")
-}
-
-test "a moment that's been typed and not entered doesn't cut a line short" {
-  tab = open_still(rings_with_bar(0))
-  tab.type(moment_field, "50")
-  draw_bar(tab, 100)
-  expect shows_bar(tab, 100) and is_stopped_at(tab, 6) and tab.value(moment_field) == "6"
-}
-
-test "a moment that's typed on a link's rings doesn't follow the visitor Back to their own" {
-  tab = open_page()
-  tab.set_reduced_motion(true)
-  own = rings_with_bar(0)
-  put_save(tab, own)
-  tab.visit(address_of(rings_with_bar(0)))
-  tab.type(moment_field, "50")
-  tab.back()
-  tab.press("enter")
-  tab.press("tab")
-  expect tab.value(moment_field) == "6" and has_saved(tab, own)
 }
 
 test "the controls show just while paused on a message that isn't the greeting" {
@@ -228,31 +169,4 @@ test "in a window of any shape, the controls fit, and move nothing as they come 
     expect lies_within(tab.bounding_box(css(".complaint")), width, height)
     expect tab.bounding_boxes(fixed) == places
   }
-}
-
-test "a line that the mouse begins on the globe counts, and drops a moment that was typed" {
-  tab = open_with_hi()
-  lines = lines_on_card(tab).size
-  tab.type(moment_field, "100")
-  point_to(tab, 0, 0)
-  tab.pointer_down()
-  point_to(tab, 0, 340)
-  tab.pointer_up()
-  expect order_of_play(tab) == "“HI” 1" and lines_on_card(tab).size == lines + 1
-  expect tab.value(moment_field) == "1"
-  tab.click("Undo")
-  expect order_of_play(tab) == "“HI” 1" and lines_on_card(tab).size == lines
-}
-
-test "a pin's drag by mouse drops a moment that was typed, and a click on the sky takes it" {
-  tab = open_with_hi()
-  lines = lines_on_card(tab).size
-  tab.type(moment_field, "100")
-  drag_pin(tab, 1, 60)
-  expect order_of_play(tab) == "“HI” 60"
-  tab.click("Undo")
-  expect order_of_play(tab) == "“HI” 1"
-  tab.type(moment_field, "100")
-  click_at(tab, -400, 300)
-  expect order_of_play(tab) == "“HI” 100" and lines_on_card(tab).size == lines
 }

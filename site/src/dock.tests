@@ -1,6 +1,6 @@
 import test_tabs { BrowserTab, css, role, wait }
 import ./screen { has_ink, shows_bar }
-import ./visitor { draw_bar, open_page, type_words }
+import ./visitor { draw_bar, go_to_moment, open_page, submit_words, type_words }
 
 with test_tabs
 
@@ -35,6 +35,18 @@ test "a new message scrambles the first" {
   wait(3s)
   draw_bar(tab, 100)
   expect shows_bar(tab, 100) and not shows_bar(tab, -100)
+}
+
+test "words that are typed while the rings play go to the suggested moment" {
+  tab = open_page()
+  go_to_moment(tab, 30)
+  draw_bar(tab, 0)
+  suggestion = tab.texts(css(".best"))
+  tab.click("Play")
+  wait(4s)
+  expect tab.value("Moment in the cycle") != "30"
+  submit_words(tab, "hi")
+  expect suggestion == ["✦ Most scattered at {tab.value("Moment in the cycle")}"]
 }
 
 fn shows_letter_i(tab: BrowserTab) -> Bool {

@@ -1,15 +1,115 @@
 import test_tabs { BrowserTab, css, role, wait }
 import ./rings { rings_with_spokes }
-import ./screen { camera_of, is_stopped_at, lines_on_card, order_of_play }
+import ./screen { camera_of, is_stopped_at, lines_on_card, order_of_play, shows_bar, shows_tints }
 import ./visitor {
-  across_to, address_of, bar, hi_and_sam, moment_field, move_by_field, open_page, open_still,
-  open_with_hi_and_sam, point_to, put_save, rings_with_bar,
+  across_to, address_of, bar, choose_color, click_at, drag_pin, draw_bar, go_to_moment, has_saved,
+  hi_and_sam, moment_field, move_by_field, open_page, open_still, open_with_hi,
+  open_with_hi_and_sam, point_to, put_save, rings_with_bar, tab_to,
 }
 
 with test_tabs
 
 expect ["1", " 127 ", "017"].map(parse_moment) == [0, 126, 16]
 expect ["", "-1", "1e2", "1 2", "-9223372036854775808"].all(typed => parse_moment(typed) is none)
+
+const reason = "A moment is a whole number from 1 to 127."
+
+test "the field moves or trades, on Enter or when it's left, and the move is saved" {
+  tab = open_page()
+  draw_bar(tab, -100)
+  move_by_field(tab, "127")
+  expect is_stopped_at(tab, 127) and shows_bar(tab, -100) and tab.is_focused(moment_field)
+  go_to_moment(tab, 40)
+  draw_bar(tab, 100)
+  tab.type(moment_field, "127")
+  tab.press("tab")
+  expect is_stopped_at(tab, 127) and shows_bar(tab, 100) and not shows_bar(tab, -100)
+  tab.reload()
+  expect order_of_play(tab) == "the gold drawing 40, the ice blue drawing 127"
+}
+
+test "the field refuses what's no moment, and neither that nor the message's own is a step" {
+  set_time_limit(120s)
+  tab = open_with_hi_and_sam()
+  tab_to(tab, moment_field)
+  for typed in ["0", "128", "2.5", "soon", "", "89"] {
+    move_by_field(tab, typed)
+    expect tab.texts(role(:alert)).has(reason) == (typed != "89")
+    expect order_of_play(tab) == hi_and_sam
+  }
+
+  tab.click("Undo")
+  expect order_of_play(tab) == "“HI” 1"
+}
+
+test "what's typed for a message is dropped by Escape, by another message, or once it's refused" {
+  tab = open_still(rings_with_spokes([20, 60]))
+  tab.resize(320, 480)
+  tab.type(moment_field, "5")
+  tab.press("escape")
+  expect tab.value(moment_field) == "21"
+  move_by_field(tab, "soon")
+  tab.click("Show the hidden ice blue message")
+  expect tab.value(moment_field) == "61" and not tab.is_visible(reason)
+  move_by_field(tab, "soon")
+  expect tab.is_visible(reason)
+  wait(6s)
+  expect tab.value(moment_field) == "61" and not tab.is_visible(reason) and tab.is_disabled("Undo")
+}
+
+test "a moment that's been typed and not entered doesn't cut a line short" {
+  tab = open_still(rings_with_bar(0))
+  tab.type(moment_field, "50")
+  draw_bar(tab, 100)
+  expect shows_bar(tab, 100) and is_stopped_at(tab, 6) and tab.value(moment_field) == "6"
+}
+
+test "a line that the mouse begins on the globe counts, and drops a moment that was typed" {
+  tab = open_with_hi()
+  lines = lines_on_card(tab).size
+  tab.type(moment_field, "100")
+  point_to(tab, 0, 0)
+  tab.pointer_down()
+  point_to(tab, 0, 340)
+  tab.pointer_up()
+  expect order_of_play(tab) == "“HI” 1" and lines_on_card(tab).size == lines + 1
+  expect tab.value(moment_field) == "1"
+  tab.click("Undo")
+  expect order_of_play(tab) == "“HI” 1" and lines_on_card(tab).size == lines
+}
+
+test "a pin's drag by mouse drops a moment that was typed, and a click on the sky takes it" {
+  tab = open_with_hi()
+  lines = lines_on_card(tab).size
+  tab.type(moment_field, "100")
+  drag_pin(tab, 1, 60)
+  expect order_of_play(tab) == "“HI” 60"
+  tab.click("Undo")
+  expect order_of_play(tab) == "“HI” 1"
+  tab.type(moment_field, "100")
+  click_at(tab, -400, 300)
+  expect order_of_play(tab) == "“HI” 100" and lines_on_card(tab).size == lines
+}
+
+test "a moment that's been typed is taken as the menu opens, and the color goes to that message" {
+  tab = open_still(rings_with_spokes([20, 60]))
+  tab.type(moment_field, "61")
+  choose_color(tab, :ember)
+  expect shows_tints(tab, [:ice, :ember]) and is_stopped_at(tab, 61)
+}
+
+test "a moment that's typed on a link's rings doesn't follow the visitor Back to their own" {
+  tab = open_page()
+  tab.set_reduced_motion(true)
+  own = rings_with_bar(0)
+  put_save(tab, own)
+  tab.visit(address_of(rings_with_bar(0)))
+  tab.type(moment_field, "50")
+  tab.back()
+  tab.press("enter")
+  tab.press("tab")
+  expect tab.value(moment_field) == "6" and has_saved(tab, own)
+}
 
 type Hand = mouse | finger
 

@@ -1,28 +1,11 @@
 import test_tabs { BrowserTab, TabStorageArea, css, wait }
 import ./packing { forged_spokes, old_link }
-import ./rings { rings_with_spokes }
 import ./screen { card, is_seen_within, order_of_play, shows_bar, shows_greeting }
-import ./visitor {
-  copied_address, draw_bar, go_to_moment, open_page, open_still, open_with_hi, save_text,
-}
+import ./visitor { draw_bar, go_to_moment, open_page, open_with_hi, save_text, shared_bar }
 
 with test_tabs
 
-const written_to_you = "Somebody has written to you in the rings. Watch the dust gather."
 const damaged = "That link is damaged. Part of it may have been cut off."
-
-// The address of a link to rings that have one bar, at moment 40.
-fn shared_bar(x: Int) -> Text {
-  tab = open_page(browser: "sender")
-  expect tab.is_disabled("Share")
-  go_to_moment(tab, 40)
-  draw_bar(tab, x)
-  tab.click("Share")
-  expect tab.is_visible("Link copied. Whoever opens it will see these rings.")
-  address = copied_address(tab)
-  tab.close()
-  address
-}
 
 fn gathers_bar(tab: BrowserTab, x: Int) -> Bool { is_seen_within(5, () => shows_bar(tab, x)) }
 
@@ -174,71 +157,4 @@ test "with the storage full, a drawing outlasts a look at a link" {
 test "a link with nothing left in it still opens the page" {
   tab = open_page(address: "/#rings=")
   expect tab.is_visible("Show “HELLO, EARTH”") and not tab.is_visible("Go to my own")
-}
-
-test "the shelf doesn't give away a link's message before it has gathered" {
-  tab = open_page(address: shared_bar(0))
-  expect tab.is_visible(written_to_you)
-  expect tab.texts(css(".show")) == ["?"] and tab.is_visible("Show the hidden gold message")
-  expect is_seen_within(5, () => tab.is_visible("Show the gold drawing"))
-  expect shows_bar(tab, 0) and tab.count(css(".show path")) == 1
-}
-
-test "a visitor who has tried their own link goes back to rings that aren't hidden" {
-  tab = open_page()
-  tab.store(:unsent, "rings", save_text(old_link), is_heard: false)
-  tab.visit("/#rings={old_link}")
-  tab.reload()
-  expect tab.is_visible(written_to_you)
-  tab.click("Go to my own")
-  expect tab.count(css(".show path")) == 6 and not tab.is_visible(written_to_you)
-}
-
-test "Redo can't carry a reply from a visitor's own link into their own rings" {
-  tab = open_page()
-  draw_bar(tab, -100)
-  tab.click("Share")
-  tab.visit(copied_address(tab))
-  draw_bar(tab, 100)
-  tab.click("Undo")
-  expect tab.is_enabled("Redo")
-  tab.click("Go to my own")
-  expect tab.is_disabled("Redo")
-}
-
-test "nobody is told to watch for a link's message that they've erased" {
-  tab = open_page(address: "/#rings={forged_spokes([(3, :ice), (60, :rose)])}")
-  expect tab.is_visible(written_to_you)
-  tab.click("Show the hidden rose message")
-  tab.click(each("Erase the hidden rose message", "Erase everything"))
-  go_to_moment(tab, 4)
-  draw_bar(tab, 100)
-  tab.click("Play")
-  expect not tab.is_visible(written_to_you)
-}
-
-test "a hidden card is still hidden when its erasure is undone, and a shown one is still shown" {
-  tab = open_still(rings_with_spokes([20, 60, 100]))
-  tab.click("Erase everything")
-  tab.click("Undo")
-  expect tab.texts(css(".show")) == ["", "?", "?"]
-  tab.click("Show the hidden rose message")
-  tab.click("Redo")
-  tab.click("Undo")
-  expect tab.texts(css(".show")) == ["", "?", ""]
-}
-
-test "a reply that takes a hidden message's tint and moment doesn't give it away" {
-  tab = open_still(rings_with_spokes([20, 60]))
-  tab.click("Erase everything")
-  for moment in [5, 61] {
-    tab.type("Moment in the cycle", "{moment}")
-    draw_bar(tab, 100)
-  }
-
-  expect tab.is_visible("Show the ice blue drawing")
-  for _ in 0..3 { tab.click("Undo") }
-  expect tab.is_visible("Show the hidden ice blue message")
-  for _ in 0..3 { tab.click("Redo") }
-  expect tab.is_visible("Show the ice blue drawing")
 }

@@ -1,9 +1,10 @@
 import test_tabs { BrowserTab, css, wait }
+import ./packing { pack }
 import ./rings { Rings }
 import ./screen { camera_of, has_ink, lines_on_card, shows_bar }
 import ./visitor {
-  address_of, bar, begin_bar, go_to_moment, has_saved, open_page, open_still, open_with_hi,
-  point_to, put_save, rings_with_bar, type_words,
+  address_of, bar, begin_bar, draw_bar, go_to_moment, has_saved, open_page, open_still,
+  open_with_hi, point_to, put_save, rings_with_bar, type_words,
 }
 
 with test_tabs
@@ -78,6 +79,28 @@ test "on a link's rings, a reload drops the line that's still being drawn" {
   tab.reload()
   tab.pointer_up()
   expect lines_on_card(tab) == ["0 220h0L0 340"]
+}
+
+test "a line that's begun while the rings play belongs to the nearest moment" {
+  tab = open_page()
+  go_to_moment(tab, 30)
+  draw_bar(tab, -100)
+  tab.click("Play")
+  wait(each(600ms, 5s))
+  nearest = tab.value("Moment in the cycle")
+  draw_bar(tab, 100)
+  expect tab.attribute(css(".current .show"), "data-tip") == "Gathers at moment {nearest}"
+  expect shows_bar(tab, 100) and shows_bar(tab, -100) == (nearest == "30")
+}
+
+test "a line that's half drawn when a link is followed isn't written on the link's rings" {
+  tab = open_page()
+  begin_bar(tab, 0)
+  var sent = Rings()
+  sent.write(5, [bar(100)])
+  tab.visit(address_of(sent))
+  tab.pointer_up()
+  expect tab.count(css(".pin")) == 1 and tab.address().ends_with(pack(sent))
 }
 
 test "a line that's half drawn on a link's rings doesn't follow the visitor Back to their own" {

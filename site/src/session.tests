@@ -1,13 +1,13 @@
 import random
-import test_tabs { BrowserTab, css, wait }
+import test_tabs { BrowserTab, css }
 import ./lettering { lines_for }
 import ./packing { pack }
 import ./rings { rings_with_spokes }
 import ./scatter { plain_scatter }
-import ./screen { card, moments_under, says_unsent, shows_bar, shows_tints }
+import ./screen { card, moments_under, says_unsent, shows_tints }
 import ./visitor {
-  address_of, bar, begin_bar, choose_color, drag_pin, draw_bar, go_to_moment, has_saved,
-  move_by_field, open_page, open_still, put_save, rings_with_bar, submit_words, type_words,
+  bar, choose_color, drag_pin, draw_bar, has_saved, move_by_field, open_page, open_still, put_save,
+  rings_with_bar, submit_words, type_words,
 }
 
 with test_tabs
@@ -348,38 +348,4 @@ test "after each step of a long visit of recoloring, the colors and hidden cards
   }
 
   expect recolorings >= 15 and unseen.is_empty() != is_link
-}
-
-test "words that are typed while the rings play go to the suggested moment" {
-  tab = open_page()
-  go_to_moment(tab, 30)
-  draw_bar(tab, 0)
-  suggestion = tab.texts(css(".best"))
-  tab.click("Play")
-  wait(4s)
-  expect tab.value("Moment in the cycle") != "30"
-  submit_words(tab, "hi")
-  expect suggestion == ["✦ Most scattered at {tab.value("Moment in the cycle")}"]
-}
-
-test "a line that's begun while the rings play belongs to the nearest moment" {
-  tab = open_page()
-  go_to_moment(tab, 30)
-  draw_bar(tab, -100)
-  tab.click("Play")
-  wait(each(600ms, 5s))
-  nearest = tab.value("Moment in the cycle")
-  draw_bar(tab, 100)
-  expect tab.attribute(css(".current .show"), "data-tip") == "Gathers at moment {nearest}"
-  expect shows_bar(tab, 100) and shows_bar(tab, -100) == (nearest == "30")
-}
-
-test "a line that's half drawn when a link is followed isn't written on the link's rings" {
-  tab = open_page()
-  begin_bar(tab, 0)
-  var sent = Rings()
-  sent.write(5, [bar(100)])
-  tab.visit(address_of(sent))
-  tab.pointer_up()
-  expect tab.count(css(".pin")) == 1 and tab.address().ends_with(pack(sent))
 }

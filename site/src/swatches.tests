@@ -7,8 +7,8 @@ import ./screen {
 }
 import ./visitor {
   address_of, bar, begin_bar, choose_color, color_button, copied_address, draw_bar, has_saved,
-  lies_within, moment_field, open_page, open_still, open_with_the_four, put_save, rings_with_bar,
-  tab_to, the_four, the_four_as_written, type_words,
+  lies_within, open_page, open_still, open_with_the_four, put_save, rings_with_bar, tab_to,
+  the_four, the_four_as_written, type_words,
 }
 
 with test_tabs
@@ -234,13 +234,6 @@ test "a press on the rings closes the menu, and leaves no ink" {
   tab.pointer_down()
   tab.pointer_up()
   expect tab.count(role(:menu)) == 0 and tab.is_disabled("Undo")
-}
-
-test "a moment that's been typed is taken as the menu opens, and the color goes to that message" {
-  tab = open_still(rings_with_spokes([20, 60]))
-  tab.type(moment_field, "61")
-  choose_color(tab, :ember)
-  expect shows_tints(tab, [:ice, :ember]) and is_stopped_at(tab, 61)
 }
 
 test "a color that's chosen in the middle of a line keeps the line, as a step of its own" {

@@ -185,3 +185,16 @@ pub fn drag_pin(tab: BrowserTab, from: Int, to: Int) {
   carry_pin(tab, from, to)
   tab.pointer_up()
 }
+
+// The address of a link to rings that have one bar, at moment 40.
+pub fn shared_bar(x: Int) -> Text {
+  tab = open_page(browser: "sender")
+  expect tab.is_disabled("Share")
+  go_to_moment(tab, 40)
+  draw_bar(tab, x)
+  tab.click("Share")
+  expect tab.is_visible("Link copied. Whoever opens it will see these rings.")
+  address = copied_address(tab)
+  tab.close()
+  address
+}

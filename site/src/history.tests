@@ -1,8 +1,8 @@
 import test_tabs { css, wait }
 import ./screen { lines_on_card, order_of_play, shows_bar }
 import ./visitor {
-  address_of, click_at, draw_bar, go_to_moment, open_page, open_with_hi_and_sam, point_to,
-  rings_with_bar,
+  address_of, click_at, copied_address, draw_bar, go_to_moment, open_page, open_with_hi_and_sam,
+  point_to, rings_with_bar,
 }
 
 with test_tabs
@@ -79,4 +79,16 @@ test "following a link empties Undo and Redo, and leaving it doesn't bring them 
   expect tab.is_disabled("Undo") and tab.is_disabled("Redo")
   tab.click("Go to my own")
   expect order_of_play(tab) == "“HI” 1" and tab.is_disabled("Undo") and tab.is_disabled("Redo")
+}
+
+test "Redo can't carry a reply from a visitor's own link into their own rings" {
+  tab = open_page()
+  draw_bar(tab, -100)
+  tab.click("Share")
+  tab.visit(copied_address(tab))
+  draw_bar(tab, 100)
+  tab.click("Undo")
+  expect tab.is_enabled("Redo")
+  tab.click("Go to my own")
+  expect tab.is_disabled("Redo")
 }
