@@ -4,6 +4,7 @@ import ./screen { is_seen_within, is_stopped_at, order_of_play, shows_bar, shows
 import ./visitor {
   draw_bar, go_to_moment, open_page, open_still, rings_with_bar, submit_words, type_words,
 }
+import ./windows { lies_within, window_sizes }
 
 with test_tabs
 
@@ -59,22 +60,19 @@ test "the page fits a window that's both narrow and low" {
   expect not tab.overflows_horizontally(css("html")) and tab.is_visible("Show “YOUR TURN”")
 }
 
-// The sizes lie on both sides of each place where the style sheets change the layout.
-test "in a window of any shape, every control is in view, and there's room for two cards" {
+test "in a window of any shape, every control is in view, and the shelf and picture have room" {
   set_time_limit(180s)
   tab = open_still(unpack(old_link) else panic("the link was refused"))
-  for width in [320, 450, 559, 561, 703, 705, 959, 961] {
-    for height in [300, 495, 497, 900] {
-      tab.resize(width, height)
-      for box in tab.bounding_boxes(
-        css(".tools button, .play, .timeline, .shelf, .controls > *, .order, .new, .words > *")
-      ) {
-        expect 0.0 <= box.x <= F64(width) - box.width and 0.0 <= box.y <= F64(height) - box.height
-      }
-
-      expect tab.bounding_box(css(".shelf")).width >= 110.0
-      expect tab.bounding_box(css(".stage")).height >= 100.0
+  for (width, height) in window_sizes {
+    tab.resize(width, height)
+    for box in tab.bounding_boxes(
+      css(".tools button, .play, .timeline, .shelf, .controls > *, .order, .new, .words > *")
+    ) {
+      expect lies_within(box, width, height)
     }
+
+    expect tab.bounding_box(css(".shelf")).width >= 110.0
+    expect tab.bounding_box(css(".stage")).height >= 100.0
   }
 }
 

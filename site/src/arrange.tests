@@ -3,10 +3,11 @@ import ./packing { old_proposal }
 import ./rings { rings_with_spokes }
 import ./screen { card, is_stopped_at, next_rest, order_of_play, says_unsent, suggests }
 import ./visitor {
-  draw_bar, go_to_moment, has_no_save, has_saved, lies_within, moment_field, move_by_field,
-  open_page, open_still, open_with_the_four, put_save, rings_with_bar, tab_to, the_four,
-  the_four_as_written, type_words,
+  draw_bar, go_to_moment, has_no_save, has_saved, moment_field, move_by_field, open_page,
+  open_still, open_with_the_four, put_save, rings_with_bar, tab_to, the_four, the_four_as_written,
+  type_words,
 }
+import ./windows { lies_within, window_sizes }
 
 with test_tabs
 
@@ -142,15 +143,11 @@ test "on a small phone, each of six messages can be chosen, moved and erased by 
   }
 }
 
-// After the usual sizes come those on both sides of each change of layout.
 test "in a window of any shape, the controls fit, and move nothing as they come and go" {
-  set_time_limit(300s)
+  set_time_limit(600s)
   tab = open_still(rings_with_spokes([126, 60, 20, 30, 40, 50]))
-  sizes = [(320, 480), (844, 390), (1280, 800)] + [320, 383, 385, 559, 561, 703, 705, 961].flat_map(
-    width => [351, 353, 497].map(height => (width, height))
-  )
   fixed = css(".stage, .timeline, .show, .order, .new")
-  for (width, height) in sizes {
+  for (width, height) in window_sizes {
     tab.resize(width, height)
     tab.type("Moment in the cycle", "1")
     places = tab.bounding_boxes(fixed)

@@ -6,9 +6,10 @@ import ./screen {
 }
 import ./visitor {
   across_to, address_of, carry_pin, click_bar, copied_address, drag_pin, has_no_save, has_saved,
-  hi_and_sam, lies_within, open_page, open_still, open_with_hi, open_with_hi_and_sam,
-  open_with_the_four, point_above, put_save, rings_with_bar, the_four_as_written,
+  hi_and_sam, open_page, open_still, open_with_hi, open_with_hi_and_sam, open_with_the_four,
+  point_above, put_save, rings_with_bar, the_four_as_written,
 }
+import ./windows { lies_within }
 
 with test_tabs
 

@@ -1,9 +1,8 @@
 import test_tabs { BrowserTab, css, role, wait }
 import ./packing { forged_spokes, old_link, unpack }
 import ./screen { is_seen_within, says_unsent, shows_bar, unsent_notice }
-import ./visitor {
-  address_of, draw_bar, lies_within, open_page, open_still, rings_with_bar, type_words,
-}
+import ./visitor { address_of, draw_bar, open_page, open_still, rings_with_bar, type_words }
+import ./windows { lies_within, window_sizes }
 
 with test_tabs
 
@@ -88,16 +87,11 @@ test "the notice appears inside a status that a screen reader is already watchin
   expect tab.count(role(:status)) == statuses and tab.texts(role(:status)).has(unsent_notice)
 }
 
-// After the usual sizes come those on both sides of each change of layout.
 test "in a window of any shape, the notice is in view, covers no control and moves nothing" {
-  set_time_limit(300s)
+  set_time_limit(600s)
   tab = open_and_reply()
-  sizes = [(320, 256), (320, 480), (844, 390), (1280, 800)]
-    + [320, 383, 385, 559, 561, 703, 705, 959, 961].flat_map(
-      width => [300, 495, 497].map(height => (width, height))
-    )
   fixed = css(".stage, .timeline, .tools button, .guest button")
-  for (width, height) in sizes {
+  for (width, height) in window_sizes + [(320, 256)] {
     tab.resize(width, height)
     tab.click("Undo")
     expect not says_unsent(tab)

@@ -2,9 +2,8 @@ import test_tabs { BrowserTab, css, wait }
 import ./ink { line_through }
 import ./packing { old_link, unpack }
 import ./screen { card, shows_bar }
-import ./visitor {
-  draw_bar, go_to_moment, lies_within, open_page, open_still, submit_words, type_words,
-}
+import ./visitor { draw_bar, go_to_moment, open_page, open_still, submit_words, type_words }
+import ./windows { lies_within, window_sizes }
 
 with test_tabs
 
@@ -63,17 +62,14 @@ test "full rings refuse a seventh message, however it's begun, until one is eras
   expect shows_bar(tab, 0) and cards(tab).has("Show the rose drawing")
 }
 
-// The sizes lie on both sides of each place where the style sheets change the layout.
 test "in a window of any shape, all six cards are in view, with 36 pixels for each picture" {
   set_time_limit(180s)
   tab = open_still(unpack(old_link) else panic("the link was refused"))
   for place in 1..=6 { tab.click(card(place)) }
-  for width in [320, 383, 385, 559, 561, 703, 705, 844, 959, 961] {
-    for height in [300, 390, 495, 497] {
-      tab.resize(width, height)
-      pictures = tab.bounding_boxes(css(".show svg"))
-      expect pictures.size == 6 and not tab.overflows_horizontally(css("html, .shelf"))
-      expect pictures.all(box => box.width >= 36.0 and lies_within(box, width, height))
-    }
+  for (width, height) in window_sizes {
+    tab.resize(width, height)
+    pictures = tab.bounding_boxes(css(".show svg"))
+    expect pictures.size == 6 and not tab.overflows_horizontally(css("html, .shelf"))
+    expect pictures.all(box => box.width >= 36.0 and lies_within(box, width, height))
   }
 }

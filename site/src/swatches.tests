@@ -7,9 +7,10 @@ import ./screen {
 }
 import ./visitor {
   address_of, bar, begin_bar, choose_color, color_button, copied_address, draw_bar, has_saved,
-  lies_within, open_page, open_still, open_with_the_four, put_save, rings_with_bar, tab_to,
-  the_four, the_four_as_written, type_words,
+  open_page, open_still, open_with_the_four, put_save, rings_with_bar, tab_to, the_four,
+  the_four_as_written, type_words,
 }
+import ./windows { lies_within }
 
 with test_tabs
 

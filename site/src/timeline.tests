@@ -5,9 +5,8 @@ import ./packing { old_link, unpack }
 import ./rings { Rings }
 import ./scatter { plain_scatter }
 import ./screen { is_seen_within, moments_under, shows_bar, shows_greeting }
-import ./visitor {
-  click_bar, draw_bar, go_to_moment, lies_within, open_page, open_still, type_words,
-}
+import ./visitor { click_bar, draw_bar, go_to_moment, open_page, open_still, type_words }
+import ./windows { lies_within, window_sizes }
 
 with test_tabs
 
@@ -160,12 +159,10 @@ fn expect_timeline_in_view(tab: BrowserTab, width: Int, height: Int) {
   expect not tab.overflows_horizontally(css("html, .legend, .legend span"))
 }
 
-// The widths lie on both sides of each place where the style sheets change the layout.
 test "in a window of any shape, the timeline is in view and keeps its place, whatever it shows" {
-  set_time_limit(180s)
+  set_time_limit(720s)
   tab = open_with_longest_legend()
-  height = each(300, 640)
-  for width in [320, 345, 383, 385, 559, 561, 703, 705, 767, 769, 959, 961] {
+  for (width, height) in window_sizes {
     tab.resize(width, height)
     places = tab.bounding_boxes(css(".timeline, .stage"))
     for moment in [1, 50, 127] {

@@ -1,6 +1,6 @@
 // Helpers for the page tests, which open the page and act on it. They work in the rings' own
 // coordinates.
-import test_tabs { BoundingBox, BrowserTab, css, open_blank_tab, wait }
+import test_tabs { BrowserTab, css, open_blank_tab, wait }
 import ./ink { Line, line_through }
 import ./packing { pack }
 import ./rings { Rings, Tint }
@@ -92,10 +92,6 @@ pub fn type_words(tab: BrowserTab, words: Str) {
 pub fn go_to_moment(tab: BrowserTab, moment: Int) {
   tab.type("Moment in the cycle", "{moment}")
   wait(3s)
-}
-
-pub fn lies_within(box: BoundingBox, width: Int, height: Int) -> Bool {
-  0.0 <= box.x <= F64(width) - box.width and 0.0 <= box.y <= F64(height) - box.height
 }
 
 // Rings that have one bar, at moment 6.
