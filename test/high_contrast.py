@@ -31,11 +31,6 @@ def use_theme(browser, theme):
     browser.wait_until_still()
 
 
-def boxes(browser, selector):
-    return browser.evaluate(
-        f"[...document.querySelectorAll('{selector}')].map(it => it.getBoundingClientRect().toJSON())")
-
-
 def check_timeline(browser):
     strip = browser.box(".timeline")
     rows = browser.look({**strip, "x": strip["x"] - 10, "width": strip["width"] + 10})
@@ -44,8 +39,8 @@ def check_timeline(browser):
         return [row[int(box["x"] + box["width"] / 2) - round(strip["x"] - 10)] for row in rows]
 
     background = rows[-2][0]
-    marks = boxes(browser, ".pin")
-    bars = [bar for bar in boxes(browser, ".bars span")
+    marks = browser.boxes(".pin")
+    bars = [bar for bar in browser.boxes(".bars span")
             if all(abs(bar["x"] - pin["x"] - pin["width"] / 2) > 15 for pin in marks)]
     for bar in bars:
         below_the_star = column_through(bar)[14:]
@@ -63,7 +58,7 @@ def check_swatches(browser):
         return browser.look(box)[5][round(box["width"] / 2) - 2]
 
     assert color_of(browser.box(".color .swatch")) == TINTS[1]
-    assert [color_of(box) for box in boxes(browser, ".choice .swatch")] == TINTS
+    assert [color_of(box) for box in browser.boxes(".choice .swatch")] == TINTS
 
 
 # One of each kind of element that holds no words and no other element. The picture keeps its colors.

@@ -7,8 +7,8 @@ import math
 import signal
 import time
 
-from support.browser import CARDS, serve_site
-from support.visitor import Camera, Hand, visit
+from support.browser import serve_site
+from support.visitor import CARDS, Camera, Hand, visit
 
 SIXTH = "the ember drawing"
 
@@ -31,10 +31,8 @@ with visit(serve_site(), 390, 750, pixel_ratio=3) as browser:
         Hand(browser, "finger").sweep(circle, seconds=0.4)
         time.sleep(0.15)
     browser.slow_down(1)
-    browser.wait_for(f"""document.querySelector('[aria-label="Show {SIXTH}"] path')
-                         ?.getAttribute('d').match(/M/g).length""", 4)
 
-    lines = browser.lines_of(SIXTH)
+    lines = browser.wait_for_lines(SIXTH, 4)
     for circle, line in zip(circles, lines):
         stray = max(min(math.dist(place, camera.to_window(*point)) for point in line) for place in circle)
         assert stray <= 2, f"A line of {len(line)} points strays {stray:.1f} pixels from its circle."

@@ -4,9 +4,9 @@
 A page test can't do this, since its page stands still while a fake clipboard waits.
 """
 import signal
-import tempfile
 
-from support.browser import CARDS, Browser, serve_site
+from support.browser import serve_site
+from support.visitor import CARDS, LESS_MOTION, visit
 
 NOTICE = "document.querySelector('.unsent').textContent"
 UNSENT = "Not saved or sent. Share to keep it."
@@ -20,14 +20,10 @@ HOLD_CLIPBOARD = """
 """
 
 
-def click(browser, selector):
-    browser.evaluate(f"document.querySelector('{selector}').click()")
-
-
 def begin_share(browser):
     browser.wait_for("document.querySelectorAll('.toast').length", 0)
     browser.evaluate("window.answerCopy = null")
-    click(browser, ".share")
+    browser.click(".share")
     browser.wait_for("answerCopy != null", True)
 
 
@@ -37,24 +33,22 @@ def finish_share(browser):
 
 
 signal.alarm(150)
-with tempfile.TemporaryDirectory(ignore_cleanup_errors=True) as folder:
-    with Browser(folder, serve_site() + FIRST_LINK) as browser:
-        browser.wait_for(f"{CARDS}.length", 1)
-        browser.evaluate(HOLD_CLIPBOARD)
+with visit(serve_site() + FIRST_LINK, flags=LESS_MOTION, cards=1) as browser:
+    browser.evaluate(HOLD_CLIPBOARD)
 
-        # A copy counts once it's done, and only for the rings that it holds.
-        browser.write("YES")
-        begin_share(browser)
-        browser.wait_for(NOTICE, UNSENT)
-        browser.write("NO")
-        finish_share(browser)
-        browser.wait_for(NOTICE, UNSENT)
-        click(browser, "[aria-label=Undo]")
-        browser.wait_for(NOTICE, "")
+    # A copy counts once it's done, and only for the rings that it holds.
+    browser.write("YES")
+    begin_share(browser)
+    browser.wait_for(NOTICE, UNSENT)
+    browser.write("NO")
+    finish_share(browser)
+    browser.wait_for(NOTICE, UNSENT)
+    browser.click("[aria-label=Undo]")
+    browser.wait_for(NOTICE, "")
 
-        # A link that's opened in the meantime hasn't been written on.
-        begin_share(browser)
-        browser.evaluate(f"location.hash = '{SECOND_LINK}'")
-        browser.wait_for(f"{CARDS}.length", 1)
-        finish_share(browser)
-        browser.wait_for(NOTICE, "")
+    # A link that's opened in the meantime hasn't been written on.
+    begin_share(browser)
+    browser.evaluate(f"location.hash = '{SECOND_LINK}'")
+    browser.wait_for(f"{CARDS}.length", 1)
+    finish_share(browser)
+    browser.wait_for(NOTICE, "")

@@ -10,7 +10,6 @@ from support.browser import serve_site
 from support.visitor import AIM, MOMENTS, Camera, Hand, visit
 
 ZIGZAG = [(x, 300 + x % 20 * 2) for x in range(-120, 121, 10)]
-LINES = "document.querySelector('.show path').getAttribute('d').match(/M/g).length"
 
 
 def first_touches(browser):
@@ -37,16 +36,38 @@ def touch_twice(browser, stall, first, second):
     return finger
 
 
+def watch_moves(browser):
+    """Begins anew to count each pointer's moves, before the page's own code can hear them."""
+    browser.evaluate("""
+      window.strokes = {}
+      window.watch ??= event => {
+        const stroke = strokes[event.pointerId] ??= {moves: 0}
+        stroke.moves += event.getCoalescedEvents().length
+        stroke.isLifted = event.type == 'pointerup'
+      }
+      for (const type of ['pointermove', 'pointerup']) addEventListener(type, watch, true)
+    """)
+
+
+def withheld_moves(browser, sent):
+    """Whether the browser reported a lift, but not all the moves of its stroke.
+
+    Chromium drops the moves that come between the page's answers to one touch's end and the next
+    one's start. No page can tell that from a quicker hand. `sent` is for the latest strokes.
+    """
+    strokes = browser.evaluate("Object.values(strokes)")[-len(sent):]
+    return any(stroke["isLifted"] and stroke["moves"] < moves for stroke, moves in zip(strokes, sent))
+
+
 def check_line(browser, stall, name, first):
     camera, before = Camera(browser), browser.lines_of("“HI”")
     path = [camera.to_window(*point) for point in ZIGZAG]
     for _ in range(3):
-        browser.watch_moves()
+        watch_moves(browser)
         touch_twice(browser, stall, first, path).report("lift", path[-1])
-        browser.wait_for(LINES, len(before) + 1)
-        drawn = browser.lines_of("“HI”")[len(before):]
+        drawn = browser.wait_for_lines("“HI”", len(before) + 1)[len(before):]
         browser.click("[aria-label=Undo]")
-        if not browser.withheld_moves([len(path) - 1]):
+        if not withheld_moves(browser, [len(path) - 1]):
             break
     assert drawn == [ZIGZAG], f"After {name}, a line of {len(ZIGZAG)} positions has only {drawn}."
 

@@ -10,8 +10,6 @@ import sys
 import threading
 import time
 
-CARDS = "[...document.querySelectorAll('.show')].map(card => card.ariaLabel).sort()"
-
 # Chromium takes DevTools commands on descriptor 3, and answers on 4.
 WITH_PIPES = 'exec "$@" 3<&0 4>&1 </dev/null >/dev/null 2>&1'
 
@@ -22,19 +20,19 @@ class Site(http.server.SimpleHTTPRequestHandler):
 
 
 class Browser:
-    """Opens the page in a Chromium of its own, which is killed at the end of the `with`."""
+    """A Chromium with one blank tab, killed at the end of the `with`. Scripts get one from `visit`."""
 
-    def __init__(self, profile, address, flags=("--force-prefers-reduced-motion",)):
+    def __init__(self, profile, flags):
         chromium = os.environ.get("CHROME_PATH") or shutil.which("chromium")
         flags = ["--headless", "--no-sandbox", "--disable-background-networking",
                  "--remote-debugging-pipe", *flags]
         self.process = subprocess.Popen(
             ["sh", "-c", WITH_PIPES, "sh", chromium, *flags, f"--user-data-dir={profile}"],
             stdin=subprocess.PIPE, stdout=subprocess.PIPE, start_new_session=True)
-        self.address, self.calls, self.tab = address, 0, {}
+        self.calls, self.tab = 0, {}
 
     def __enter__(self):
-        target = self.call("Target.createTarget", url=self.address)["result"]
+        target = self.call("Target.createTarget", url="about:blank")["result"]
         self.tab = self.call("Target.attachToTarget", flatten=True, **target)["result"]
         return self
 
@@ -68,12 +66,6 @@ class Browser:
                 return
             time.sleep(0.1)
         sys.exit(f"Expected {expected}, but the page has {found}.")
-
-    def write(self, words):
-        self.evaluate("document.querySelector('.words input').focus()")
-        self.call("Input.insertText", text=words)
-        self.evaluate("document.querySelector('.words button').click()")
-        self.wait_for(f"{CARDS}.includes('Show “{words}”')".replace("<3", "♥"), True)
 
 
 def serve_site():

@@ -5,20 +5,37 @@ import re
 import tempfile
 import time
 
-from support.browser import CARDS, Browser
+from support.browser import Browser
 
+CARDS = "[...document.querySelectorAll('.show')].map(card => card.ariaLabel).sort()"
 MOMENTS = r"""Object.fromEntries([...document.querySelectorAll('.show')].map(
   card => [card.ariaLabel.slice(6, -1), +card.dataset.tip.match(/\d+/)]))"""
 NOW = r"+document.querySelector('.now').textContent.match(/\d+/)"
 AIM = "+document.querySelector('.aim')?.textContent || null"
+
+LESS_MOTION = ["--force-prefers-reduced-motion"]
+
+
+def outline_of(card):
+    return f"""document.querySelector('[aria-label="Show {card}"] path')?.getAttribute('d')"""
 
 
 class Visit(Browser):
     def box(self, selector):
         return self.evaluate(f"document.querySelector('{selector}').getBoundingClientRect().toJSON()")
 
+    def boxes(self, selector):
+        return self.evaluate(
+            f"[...document.querySelectorAll('{selector}')].map(it => it.getBoundingClientRect().toJSON())")
+
     def click(self, selector):
         self.evaluate(f"document.querySelector('{selector}').click()")
+
+    def write(self, words):
+        self.evaluate("document.querySelector('.words input').focus()")
+        self.call("Input.insertText", text=words)
+        self.evaluate("document.querySelector('.words button').click()")
+        self.wait_for(f"{CARDS}.includes('Show “{words}”')".replace("<3", "♥"), True)
 
     def slow_down(self, times):
         self.call("Emulation.setCPUThrottlingRate", rate=times)
@@ -26,27 +43,6 @@ class Visit(Browser):
     def stall(self, seconds):
         """Keeps the page busy, and doesn't wait for it."""
         self.send("Runtime.evaluate", expression=f"for (const end = Date.now() + {seconds * 1000}; Date.now() < end;);")
-
-    def watch_moves(self):
-        """Begins anew to count each pointer's moves, before the page's own code can hear them."""
-        self.evaluate("""
-          window.strokes = {}
-          window.watch ??= event => {
-            const stroke = strokes[event.pointerId] ??= {moves: 0}
-            stroke.moves += event.getCoalescedEvents().length
-            stroke.isLifted = event.type == 'pointerup'
-          }
-          for (const type of ['pointermove', 'pointerup']) addEventListener(type, watch, true)
-        """)
-
-    def withheld_moves(self, sent):
-        """Whether the browser reported a lift, but not all the moves of its stroke.
-
-        Chromium drops the moves that come between the page's answers to one touch's end and the next
-        one's start. No page can tell that from a quicker hand. `sent` is for the latest strokes.
-        """
-        strokes = self.evaluate("Object.values(strokes)")[-len(sent):]
-        return any(stroke["isLifted"] and stroke["moves"] < moves for stroke, moves in zip(strokes, sent))
 
     def settle(self):
         self.evaluate("new Promise(done => requestAnimationFrame(() => setTimeout(done)))")
@@ -80,21 +76,29 @@ class Visit(Browser):
 
     def lines_of(self, card):
         """A message's lines, as its card draws them, in the rings' own coordinates."""
-        path = self.evaluate(f"""document.querySelector('[aria-label="Show {card}"] path')?.getAttribute('d')""")
+        path = self.evaluate(outline_of(card))
         return [[(int(x), int(y)) for x, y in re.findall(r"(-?\d+) (-?\d+)", line)]
                 for line in (path or "").split("M")[1:]]
 
+    def wait_for_lines(self, card, count):
+        """Waits until a message has just this many lines, and returns them."""
+        self.wait_for(f"{outline_of(card)}?.match(/M/g).length", count)
+        return self.lines_of(card)
+
 
 @contextlib.contextmanager
-def visit(page, width=1280, height=800, pixel_ratio=1, flags=()):
-    """Opens a new page, which is playing its greeting, on a screen that can be touched."""
+def visit(page, width=1280, height=800, pixel_ratio=1, flags=(), profile=None, cards=3):
+    """Opens the page on a screen that can be touched, and waits for its cards. The greeting has three.
+
+    The browser is new, unless `profile` names a folder that an earlier visit used.
+    """
     with tempfile.TemporaryDirectory(ignore_cleanup_errors=True) as folder:
-        with Visit(folder, "about:blank", flags) as browser:
+        with Visit(profile or folder, flags) as browser:
             browser.call("Emulation.setDeviceMetricsOverride", width=width, height=height,
                          deviceScaleFactor=pixel_ratio, mobile=width < 500)
             browser.call("Emulation.setTouchEmulationEnabled", enabled=True)
             browser.call("Page.navigate", url=page)
-            browser.wait_for(f"{CARDS}.length", 3)
+            browser.wait_for(f"{CARDS}.length", cards)
             yield browser
 
 
