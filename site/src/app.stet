@@ -7,6 +7,7 @@ import ./draft
 import ./hand { keep_touches }
 import ./help { Help, press_key }
 import ./history
+import ./pins
 import ./session
 import ./sharing { BrowserCopier, Copier }
 import ./stage { Stage }
@@ -24,6 +25,7 @@ with Copier = BrowserCopier {}
 view Page() {
   <main
     class="dark"
+    class.aiming={pins.is_dragged}
     on.mount={keep_touches(element, ".stage, .pin")}
     on.keydown={press_key(event)}
     on.pointerup={draft.enter_if_left()}

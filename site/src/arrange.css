@@ -11,9 +11,3 @@ input { width: 100%; text-align: center; font-variant-numeric: tabular-nums }
 
 /* On a phone it lies over the cards. */
 .controls :global(.complaint) { pointer-events: none }
-
-@media (max-width: 35rem) {
-  button { font-size: 0.8rem }
-  .order { padding-inline: 0.2rem }
-  .controls :global(.complaint) { inset-inline: 0 auto }
-}

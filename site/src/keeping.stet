@@ -51,7 +51,7 @@ task open_kept_rings {
 }
 
 // Following the link that's already in the address gives nothing new to read, but still opens it.
-// Only `keep` replaces one link with another.
+// The address counts as replaced once `keep` has written a reply there.
 task reopen_link {
   run while @is_guest and router.arrival != :replaced
 

@@ -16,6 +16,7 @@ data Hold { pointer: Int, start: Place, from: Moment, to: Moment? = none }
 var hold: Hold? = none
 
 pub live is_held = @hold is not none
+pub live is_dragged = @hold?.to is not none
 
 // How many bars it is from the timeline's left end to a place in the window.
 fn bars_to(window_x: F64) -> F64 {

@@ -1,9 +1,8 @@
 // The windows that the tests of layout try.
 import test_tabs { BoundingBox }
 
-// Each list has both sides of each change of layout, and then some usual sizes. The style sheets
-// change at widths of 24, 35, 44, 48 and 60 rem, and heights of 22 and 31, where a rem is 16
-// pixels.
+// Each list has both sides of each change of layout, and then some usual sizes. site/layouts.css
+// says where the changes are, in rems of 16 pixels.
 const widths: List<Int> = both_sides_of([24, 35, 44, 48, 60]) + [320, 345, 450, 844]
 const heights: List<Int> = both_sides_of([22, 31]) + [300, 390, 640, 900]
 
