@@ -1,12 +1,30 @@
 import test_tabs { css, wait }
 import ./packing { old_link, unpack }
-import ./screen { is_seen_within, is_stopped_at, order_of_play, shows_bar, shows_greeting }
+import ./screen {
+  is_seen_within, is_stopped_at, next_rest, order_of_play, shows_bar, shows_greeting,
+}
 import ./visitor {
-  draw_bar, go_to_moment, open_page, open_still, rings_with_bar, submit_words, type_words,
+  copied_address, draw_bar, go_to_moment, hi_and_sam, open_page, open_still, open_with_hi_and_sam,
+  rings_with_bar, submit_words, type_words,
 }
 import ./windows { lies_within, window_sizes }
 
 with test_tabs
+
+test "the README's example goes from a new page to a link with two messages" {
+  set_time_limit(300s)
+  tab = open_with_hi_and_sam()
+  tab.click("Play")
+  expect List.filled_by(2, _ => next_rest(tab).0) == ["1", "89"]
+  tab.click("Share")
+  address = copied_address(tab)
+  tab.close()
+
+  other_tab = open_page(address: address)
+  expect address.starts_with("/#rings=") and other_tab.texts(css(".show")) == ["?", "?"]
+  expect List.filled_by(2, _ => next_rest(other_tab).0) == ["1", "89"]
+  expect order_of_play(other_tab) == hi_and_sam
+}
 
 test "the rings can be paused and played" {
   tab = open_page()
